@@ -1,0 +1,17 @@
+// The untyped ids that the rest of the package works with, and the names that people see for them.
+
+// A record in any table. Each table numbers its records from 1, and never uses a number twice.
+pub type RecordId { internal table: Size, pub readonly number: Int }
+
+RecordId is Equal
+
+internal fn RecordId.new(table: Size, number: Int) -> RecordId { RecordId { table, number } }
+
+// The names of a catalog's tables, in the order of their numbers.
+internal data Names { tables: List<Text> = [] }
+
+internal fn Names.record(self, record: RecordId) -> Text {
+  // A caller can pass an id from another catalog, which may have more tables than this one.
+  name = @tables.get(record.table) else return "#{record.number} of an unknown table"
+  "{name} #{record.number}"
+}
