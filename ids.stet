@@ -7,8 +7,15 @@ RecordId is Equal
 
 internal fn RecordId.new(table: Size, number: Int) -> RecordId { RecordId { table, number } }
 
-// The names of a catalog's tables, in the order of their numbers.
-internal data Names { tables: List<Text> = [] }
+// A declared link, between any two tables.
+pub type LinkId { internal number: Size }
+
+LinkId is Equal
+
+internal fn LinkId.new(number: Size) -> LinkId { LinkId { number } }
+
+// The names of a catalog's tables and links, in the order of their numbers.
+internal data Names { tables: List<Text> = [], links: List<Text> = [] }
 
 internal fn Names.record(self, record: RecordId) -> Text {
   // A caller can pass an id from another catalog, which may have more tables than this one.

@@ -7,12 +7,19 @@ pub module
 
 import ./graph { Graph }
 import ./ids
+import ./relation { Relation }
 
 pub type RecordId = ids.RecordId
+pub type LinkId = ids.LinkId
+pub type OnDelete = relation.OnDelete
 pub type Missing = graph.Missing
 
 // Refers to a record of type T. Use it only with the catalog that it came from, or a copy of that.
 pub type Id<T> { pub readonly record: RecordId }
+
+// A declared link, by which each record of type From can point at one record of type To. Use it
+// only with the catalog that declared it, or a later copy of that.
+pub type Link<From, To> { pub readonly id: LinkId }
 
 // The records of one type. Put one for each type in a record of your own, and give that to
 // Catalog.new. From then on, the table is read and changed through the catalog.
@@ -33,10 +40,22 @@ pub trait Holds<T: Owned>: Owned {
   edit_table(edit self, change: fn(edit Table<T>)) uses nothing
 }
 
-// Owns a set of tables. A call that fails changes nothing.
+// Owns a set of tables, and the links between them. A call that fails changes nothing.
 pub type Catalog<Tables: Owned> { tables: Tables, graph: Graph }
 
 pub fn Catalog.new(take tables: Tables) -> Catalog<Tables> { Catalog { tables, graph: Graph() } }
+
+// Declares a link, which starts out clear in every record. From and To may be the same type. The
+// name is used in messages.
+pub fn Catalog.add_link<Tables: Holds<From> + Holds<To>, From: Owned, To: Owned>(
+  edit self,
+  name: Str,
+  on_delete: OnDelete,
+) -> Link<From, To> {
+  from_table = @enroll<From>()
+  to_table = @enroll<To>()
+  Link { id: @graph.add_link(name, from_table, to_table, on_delete) }
+}
 
 // Adds a record to the table of its type, and returns an id that no other record has had.
 pub fn Catalog.insert<Tables: Holds<T>, T: Owned>(edit self, take value: T) -> Id<T> {
@@ -57,8 +76,26 @@ pub fn Catalog.update<Tables: Holds<T>, T: Owned>(
   id: Id<T>,
   change: pure fn(edit T) uses nothing,
 ) fails Missing {
-  @graph.check_exists(id.record)
+  @graph.check_exists(id.record, @enroll<T>())
   @tables.edit_table((edit table) => change(edit table.values[id.record]))
+}
+
+// Points a record's link at the target, in place of any earlier one.
+pub fn Catalog.set_link<Tables: Owned, From, To>(
+  edit self,
+  link: Link<From, To>,
+  referrer: Id<From>,
+  target: Id<To>,
+) fails Missing {
+  @graph.set_link(link.id, referrer.record, target.record)
+}
+
+pub fn Catalog.clear_link<Tables: Owned, From, To>(
+  edit self,
+  link: Link<From, To>,
+  referrer: Id<From>,
+) fails Missing {
+  @graph.clear_link(link.id, referrer.record)
 }
 
 pub fn Catalog.get<Tables: Holds<T>, T: Owned>(self, id: Id<T>) -> read T? {
@@ -74,6 +111,29 @@ pub fn Catalog.count<Tables: Holds<T>, T: Owned>(self) -> Size { @table<T>().val
 // Returns the ids of all the records of type T, oldest first.
 pub fn Catalog.ids<Tables: Holds<T>, T: Owned>(self) -> List<Id<T>> {
   oldest_first<T>(@table<T>().values.keys())
+}
+
+// Returns the record that the referrer points at. Returns none if its link is clear, or it has been
+// deleted.
+pub fn Catalog.target<Tables: Owned, From, To>(
+  self,
+  link: Link<From, To>,
+  referrer: Id<From>,
+) -> Id<To>? {
+  Id<To> { record: try @relation(link.id).targets.get(referrer.record) }
+}
+
+// Returns the records that point at the target by this link, oldest first.
+pub fn Catalog.referrers<Tables: Owned, From, To>(
+  self,
+  link: Link<From, To>,
+  target: Id<To>,
+) -> List<Id<From>> {
+  oldest_first<From>(@relation(link.id).referrers_of(target.record))
+}
+
+fn Catalog.relation(self, link: LinkId) -> read Relation {
+  @graph.links.get(link.number) else panic("the link was declared in another catalog")
 }
 
 fn Catalog.table<Tables: Holds<T>, T: Owned>(self) -> read Table<T> { @tables.table() }

@@ -1,0 +1,45 @@
+// One declared link, with an index of its references in each direction.
+
+import ./ids { RecordId }
+
+// What deleting a link's target does to a record that points at it.
+//   cascade  The referrer is deleted too.
+//   clear    The referrer stays, and its link is cleared.
+//   block    The deletion is refused, unless it would delete the referrer anyway.
+pub type OnDelete = cascade | clear | block
+
+internal type Relation {
+  internal readonly from_table: Size,
+  internal readonly to_table: Size,
+  internal readonly on_delete: OnDelete,
+  // What each referrer points at.
+  internal readonly targets: Map<RecordId, RecordId> = Map(),
+  // The same references, by their target.
+  referrers: Map<RecordId, Set<RecordId>> = Map(),
+}
+
+internal fn Relation.new(from_table: Size, to_table: Size, on_delete: OnDelete) -> Relation {
+  Relation { from_table, to_table, on_delete }
+}
+
+internal fn Relation.referrers_of(self, target: RecordId) -> List<RecordId> {
+  if target.table != @to_table { return [] }  // Most links are ruled out here, without a lookup.
+  referrers = @referrers.get(target) else return []
+  referrers.keys()
+}
+
+// Points the referrer at the target, in place of any earlier one.
+internal fn Relation.set(edit self, referrer: RecordId, target: RecordId) {
+  require referrer.table == @from_table, target.table == @to_table
+
+  @clear(referrer)
+  @targets[referrer] = target
+  @referrers.get_or_insert(target, Set()).add(referrer)
+}
+
+internal fn Relation.clear(edit self, referrer: RecordId) {
+  target = @targets.swap_remove(referrer) else return
+  edit others = @referrers[target]
+  others.swap_remove(referrer)
+  if others.is_empty() { @referrers.swap_remove(target) }
+}
