@@ -19,6 +19,26 @@ Missing is Shown {
   fn text(self) -> Text { "{@label} doesn't exist" }
 }
 
+// Each case holds the link's name.
+//   required           A record would lack a required link.
+//   cleared_on_delete  A link that a deletion clears can't be required.
+//   given_twice        A new record was given two targets for one link.
+pub type LinkError = required(Text) | cleared_on_delete(Text) | given_twice(Text)
+
+LinkError is Shown {
+  fn text(self) -> Text {
+    match self {
+      :required(link) => "a record would lack the required link \"{link}\""
+      :cleared_on_delete(link) =>
+        "the link \"{link}\" can't be required, since a deletion clears it"
+      :given_twice(link) => "the link \"{link}\" was given twice"
+    }
+  }
+}
+
+// One link of a record that's about to be inserted.
+internal data Pointer { link: LinkId, target: RecordId }
+
 internal fn Graph.new() -> Graph { Graph {} }
 
 // Returns the new table's number.
@@ -47,13 +67,53 @@ internal fn Graph.check_exists(self, record: RecordId, table: Size) fails Missin
   }
 }
 
-internal fn Graph.insert(edit self, table: Size) -> RecordId {
-  require table < @last_numbers.size
+// Makes sure that every record in the link's table has a target, now and from now on.
+internal fn Graph.require_link(edit self, link: LinkId) fails LinkError {
+  require link.number < @links.size
 
+  relation = @links[link.number]
+  if relation.on_delete == :clear { fail LinkError.cleared_on_delete(@names.link(link)) }
+  if @records.any(
+    record => record.table == relation.from_table and not relation.targets.has(record)
+  ) {
+    fail LinkError.required(@names.link(link))
+  }
+
+  @links[link.number].is_required = true
+}
+
+internal fn Graph.insert(edit self, table: Size, pointers: [Pointer]) -> RecordId
+    fails Missing | LinkError {
+  require table < @last_numbers.size
+  require pointers.all(pointer => @starts_at(pointer.link, table))
+
+  @check_pointers(table, pointers)
   @last_numbers[table] += 1
   record = RecordId(table, @last_numbers[table])
   @records.add(record)
+  for pointer in pointers { @links[pointer.link.number].set(record, pointer.target) }
   record
+}
+
+fn Graph.starts_at(self, link: LinkId, table: Size) -> Bool {
+  link.number < @links.size and @links[link.number].from_table == table
+}
+
+// Fails unless a new record in the table could have exactly these links.
+fn Graph.check_pointers(self, table: Size, pointers: [Pointer]) fails Missing | LinkError {
+  for index, pointer in pointers {
+    @check_exists(pointer.target, @links[pointer.link.number].to_table)
+    if pointers[..index].any(earlier => earlier.link == pointer.link) {
+      fail LinkError.given_twice(@names.link(pointer.link))
+    }
+  }
+
+  for number, relation in @links {
+    if relation.from_table != table or not relation.is_required { continue }
+    if not pointers.any(pointer => pointer.link.number == number) {
+      fail LinkError.required(@names.link(LinkId(number)))
+    }
+  }
 }
 
 internal fn Graph.set_link(edit self, link: LinkId, referrer: RecordId, target: RecordId)
@@ -65,9 +125,11 @@ internal fn Graph.set_link(edit self, link: LinkId, referrer: RecordId, target: 
   @links[link.number].set(referrer, target)
 }
 
-internal fn Graph.clear_link(edit self, link: LinkId, referrer: RecordId) fails Missing {
+internal fn Graph.clear_link(edit self, link: LinkId, referrer: RecordId)
+    fails Missing | LinkError {
   require link.number < @links.size
 
   @check_exists(referrer, @links[link.number].from_table)
+  if @links[link.number].is_required { fail LinkError.required(@names.link(link)) }
   @links[link.number].clear(referrer)
 }

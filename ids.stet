@@ -22,3 +22,5 @@ internal fn Names.record(self, record: RecordId) -> Text {
   name = @tables.get(record.table) else return "#{record.number} of an unknown table"
   "{name} #{record.number}"
 }
+
+internal fn Names.link(self, link: LinkId) -> Str { @links[link.number] }

@@ -12,6 +12,8 @@ internal type Relation {
   internal readonly from_table: Size,
   internal readonly to_table: Size,
   internal readonly on_delete: OnDelete,
+  // Whether every record in from_table has to have a target. The graph enforces it.
+  internal is_required: Bool = false,
   // What each referrer points at.
   internal readonly targets: Map<RecordId, RecordId> = Map(),
   // The same references, by their target.

@@ -5,7 +5,7 @@
 
 pub module
 
-import ./graph { Graph }
+import ./graph { Graph, Pointer }
 import ./ids
 import ./relation { Relation }
 
@@ -13,6 +13,7 @@ pub type RecordId = ids.RecordId
 pub type LinkId = ids.LinkId
 pub type OnDelete = relation.OnDelete
 pub type Missing = graph.Missing
+pub type LinkError = graph.LinkError
 
 // Refers to a record of type T. Use it only with the catalog that it came from, or a copy of that.
 pub type Id<T> { pub readonly record: RecordId }
@@ -20,6 +21,13 @@ pub type Id<T> { pub readonly record: RecordId }
 // A declared link, by which each record of type From can point at one record of type To. Use it
 // only with the catalog that declared it, or a later copy of that.
 pub type Link<From, To> { pub readonly id: LinkId }
+
+// A link and its target, for a record of type From that's about to be inserted.
+pub type LinkTo<From> { pointer: Pointer }
+
+pub fn Link.to(self, target: Id<To>) -> LinkTo<From> {
+  LinkTo { pointer: Pointer { link: @id, target: target.record } }
+}
 
 // The records of one type. Put one for each type in a record of your own, and give that to
 // Catalog.new. From then on, the table is read and changed through the catalog.
@@ -57,9 +65,21 @@ pub fn Catalog.add_link<Tables: Holds<From> + Holds<To>, From: Owned, To: Owned>
   Link { id: @graph.add_link(name, from_table, to_table, on_delete) }
 }
 
-// Adds a record to the table of its type, and returns an id that no other record has had.
-pub fn Catalog.insert<Tables: Holds<T>, T: Owned>(edit self, take value: T) -> Id<T> {
-  record = @graph.insert(@enroll<T>())
+// From now on, every record of type From has to have this link. Fails if one already lacks it, or
+// if it's a link that deletions clear.
+pub fn Catalog.require_link<Tables: Owned, From, To>(edit self, link: Link<From, To>)
+    fails LinkError {
+  @graph.require_link(link.id)
+}
+
+// Adds a record to the table of its type, and returns an id that no other record has had. Its links
+// are given as in `[placed_by.to(customer)]`, and those that are left out start clear.
+pub fn Catalog.insert<Tables: Holds<T>, T: Owned>(
+  edit self,
+  take value: T,
+  links: [LinkTo<T>] = [],
+) -> Id<T> fails Missing | LinkError {
+  record = @graph.insert(@enroll<T>(), links.map(link => link.pointer))
 
   // A closure can't move what it captures, but it can empty an optional.
   var unstored: T? = value
@@ -94,7 +114,7 @@ pub fn Catalog.clear_link<Tables: Owned, From, To>(
   edit self,
   link: Link<From, To>,
   referrer: Id<From>,
-) fails Missing {
+) fails Missing | LinkError {
   @graph.clear_link(link.id, referrer.record)
 }
 

@@ -1,4 +1,4 @@
-import tables { Missing }
+import tables { LinkError, Missing }
 import ./shop { Customer, Order, empty_shop }
 
 test "a link can be set, moved and cleared, and is followed in both directions" {
@@ -55,4 +55,58 @@ test "another catalog's id can't make a link point into the wrong table" {
   expect stranger.record == order.record
   expect shop.set_link(placed_by, order, stranger) fails Missing { .. }
   expect shop.update(stranger, (edit customer) => customer.name = "") fails Missing { .. }
+}
+
+test "a record is inserted with all of its links, or not at all" {
+  var shop = empty_shop()
+  placed_by = shop.add_link<Order, Customer>("placed by", :cascade)
+  gift_for = shop.add_link<Order, Customer>("gift for", :clear)
+  ann = shop.insert(Customer { name: "Ann" })
+  var other = copy shop
+  stranger = other.insert(Customer { name: "Eve" })
+
+  expect shop.insert(Order { cents: 1 }, [placed_by.to(ann), gift_for.to(stranger)]) fails Missing {
+    record: stranger.record,
+    ..,
+  }
+
+  expect shop.insert(Order { cents: 1 }, [
+    gift_for.to(ann),
+    gift_for.to(ann),
+  ]) fails LinkError.given_twice("gift for")
+  expect shop.count<Order>() == 0 and shop.referrers(placed_by, ann).is_empty()
+
+  order = shop.insert(Order { cents: 1 }, [placed_by.to(ann)])
+  expect shop.target(placed_by, order) == ann and shop.target(gift_for, order) is none
+}
+
+test "a required link can be moved, but not left out or cleared" {
+  var shop = empty_shop()
+  placed_by = shop.add_link<Order, Customer>("placed by", :cascade)
+  shop.require_link(placed_by)
+  ann = shop.insert(Customer { name: "Ann" })
+  bob = shop.insert(Customer { name: "Bob" })
+  expect shop.insert(Order { cents: 1 }) fails LinkError.required("placed by")
+
+  order = shop.insert(Order { cents: 1 }, [placed_by.to(ann)])
+  expect shop.clear_link(placed_by, order) fails LinkError.required("placed by")
+  shop.set_link(placed_by, order, bob)
+  expect shop.target(placed_by, order) == bob
+}
+
+test "a circular link can be required once every record has it" {
+  var shop = empty_shop()
+  paid_for_by = shop.add_link<Customer, Customer>("paid for by", :block)
+  ann = shop.insert(Customer { name: "Ann" })
+  expect shop.require_link(paid_for_by) fails LinkError.required("paid for by")
+
+  shop.set_link(paid_for_by, ann, ann)
+  shop.require_link(paid_for_by)
+  expect shop.insert(Customer { name: "Bob" }) fails LinkError.required("paid for by")
+}
+
+test "a link that deletions clear can't be required" {
+  var shop = empty_shop()
+  gift_for = shop.add_link<Order, Customer>("gift for", :clear)
+  expect shop.require_link(gift_for) fails LinkError.cleared_on_delete("gift for")
 }
