@@ -1,7 +1,7 @@
 // The part of a catalog that knows nothing of its user's types: which records exist, and how they
 // are linked.
 
-import ./ids { LinkId, Names, RecordId }
+import ./ids { LinkId, Names, RecordId, Reference }
 import ./relation { OnDelete, Relation }
 
 internal type Graph {
@@ -132,4 +132,17 @@ internal fn Graph.clear_link(edit self, link: LinkId, referrer: RecordId)
   @check_exists(referrer, @links[link.number].from_table)
   if @links[link.number].is_required { fail LinkError.required(@names.link(link)) }
   @links[link.number].clear(referrer)
+}
+
+// Returns the references to a record, by all the links that have that rule.
+internal fn Graph.references_to(self, target: RecordId, on_delete: OnDelete) -> List<Reference> {
+  var references = List<Reference>()
+  for number, relation in @links {
+    if relation.on_delete != on_delete { continue }
+    for referrer in relation.referrers_of(target) {
+      references.push(Reference { referrer, link: LinkId(number), target })
+    }
+  }
+
+  references
 }

@@ -14,6 +14,9 @@ LinkId is Equal
 
 internal fn LinkId.new(number: Size) -> LinkId { LinkId { number } }
 
+// One record's link to another.
+pub data Reference { referrer: RecordId, link: LinkId, target: RecordId }
+
 // The names of a catalog's tables and links, in the order of their numbers.
 internal data Names { tables: List<Text> = [], links: List<Text> = [] }
 

@@ -5,13 +5,18 @@
 
 pub module
 
+import ./deletion
 import ./graph { Graph, Pointer }
 import ./ids
 import ./relation { Relation }
 
 pub type RecordId = ids.RecordId
 pub type LinkId = ids.LinkId
+pub type Reference = ids.Reference
 pub type OnDelete = relation.OnDelete
+pub type Plan = deletion.Plan
+pub type Deletion = deletion.Deletion
+pub type Blocked = deletion.Blocked
 pub type Missing = graph.Missing
 pub type LinkError = graph.LinkError
 
@@ -118,6 +123,16 @@ pub fn Catalog.clear_link<Tables: Owned, From, To>(
   @graph.clear_link(link.id, referrer.record)
 }
 
+// Works out all that deleting a record would do, and changes nothing.
+pub fn Catalog.plan_delete<Tables: Owned, T>(self, id: Id<T>) -> Plan fails Missing | Blocked {
+  @plan_delete_all([id.record])
+}
+
+// Plans one deletion of several records, from any tables. They can't block each other.
+pub fn Catalog.plan_delete_all(self, records: [RecordId]) -> Plan fails Missing | Blocked {
+  deletion.plan(@graph, records)
+}
+
 pub fn Catalog.get<Tables: Holds<T>, T: Owned>(self, id: Id<T>) -> read T? {
   @table<T>().values.get(id.record)
 }
@@ -131,6 +146,12 @@ pub fn Catalog.count<Tables: Holds<T>, T: Owned>(self) -> Size { @table<T>().val
 // Returns the ids of all the records of type T, oldest first.
 pub fn Catalog.ids<Tables: Holds<T>, T: Owned>(self) -> List<Id<T>> {
   oldest_first<T>(@table<T>().values.keys())
+}
+
+// Gives a type to a record from a plan or a refusal. Returns none unless T's table has that record.
+pub fn Catalog.id_of<Tables: Holds<T>, T: Owned>(self, record: RecordId) -> Id<T>? {
+  id = Id<T> { record }
+  if @has(id) { id } else { none }
 }
 
 // Returns the record that the referrer points at. Returns none if its link is clear, or it has been

@@ -1,0 +1,86 @@
+// Works out the whole effect of a deletion.
+//
+// It follows every cascade before it looks at any other link. Deciding on the way would let a
+// record block a deletion that's about to reach it by a longer path.
+
+import ./graph { Graph, Missing }
+import ./ids { RecordId, Reference }
+
+// A record that a plan deletes. The cause is its cascading link to a record that's earlier in the
+// plan, or none if it was asked for by name.
+pub data Deletion { record: RecordId, cause: Reference? }
+
+// All that a deletion would do.
+pub type Plan {
+  // The records that were asked for, and then those that cascade from them, nearest first.
+  pub readonly deleted: List<Deletion>,
+  // The links that are cleared, in records that survive.
+  pub readonly cleared: List<Reference>,
+}
+
+// A record that would survive the deletion has a blocking link to one that wouldn't.
+pub type Blocked {
+  // The first reference points at a record that was asked for, and each of the others points at the
+  // referrer before it. The last one blocks, and the rest cascade. No such chain is shorter.
+  pub readonly chain: List<Reference>,
+} where not chain.is_empty()
+
+// The record that would survive.
+pub fn Blocked.blocker(self) -> RecordId { @chain[@chain.size - 1].referrer }
+
+// The records that a deletion reaches, and where each of them is in that list.
+type Doomed { deletions: List<Deletion> = [], positions: Map<RecordId, Size> = Map() }
+
+internal fn plan(graph: Graph, roots: [RecordId]) -> Plan fails Missing | Blocked {
+  for root in roots { graph.check_exists(root, root.table) }
+
+  doomed = follow_cascades(graph, roots)
+  var cleared = List<Reference>()
+  for deletion in doomed.deletions {
+    for reference in graph.references_to(deletion.record, :block) {
+      if doomed.spares(reference.referrer) { fail Blocked { chain: doomed.chain_to(reference) } }
+    }
+
+    for reference in graph.references_to(deletion.record, :clear) {
+      if doomed.spares(reference.referrer) { cleared.push(reference) }
+    }
+  }
+
+  Plan { deleted: doomed.deletions, cleared }
+}
+
+// Searches breadth first, with the list of deletions as its queue.
+fn follow_cascades(graph: Graph, roots: [RecordId]) -> Doomed {
+  var doomed = Doomed {}, next = 0
+  for root in roots { doomed.add(Deletion { record: root, cause: none }) }
+  while next < doomed.deletions.size {
+    for reference in graph.references_to(doomed.deletions[next].record, :cascade) {
+      doomed.add(Deletion { record: reference.referrer, cause: reference })
+    }
+
+    next += 1
+  }
+
+  doomed
+}
+
+fn Doomed.spares(self, record: RecordId) -> Bool { not @positions.has(record) }
+
+// A record that's reached again keeps its first cause, which is what ends a circle.
+fn Doomed.add(edit self, deletion: Deletion) {
+  if not @spares(deletion.record) { return }
+  @positions[deletion.record] = @deletions.size
+  @deletions.push(deletion)
+}
+
+// Returns the cascades that lead from a root to the reference's target, and then the reference.
+fn Doomed.chain_to(self, last: Reference) -> List<Reference> {
+  var chain: List<Reference> = [last], position = @positions[last.target]
+  while @deletions[position].cause is some(cause) {
+    chain.push(cause)
+    position = @positions[cause.target]
+  }
+
+  chain.reverse()
+  chain
+}
