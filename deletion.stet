@@ -1,6 +1,6 @@
-// Works out the whole effect of a deletion.
+// Works out the whole effect of a deletion, and carries it out.
 //
-// It follows every cascade before it looks at any other link. Deciding on the way would let a
+// Planning follows every cascade before it looks at any other link. Deciding on the way would let a
 // record block a deletion that's about to reach it by a longer path.
 
 import ./graph { Graph, Missing }
@@ -16,6 +16,15 @@ pub type Plan {
   pub readonly deleted: List<Deletion>,
   // The links that are cleared, in records that survive.
   pub readonly cleared: List<Reference>,
+  roots: List<RecordId>,
+  revision: Int,
+}
+
+// The catalog has been edited since the plan was made.
+pub data Stale {}
+
+Stale is Shown {
+  fn text(self) -> Text { "the plan is stale, since the catalog has changed" }
 }
 
 // A record that would survive the deletion has a blocking link to one that wouldn't.
@@ -46,7 +55,18 @@ internal fn plan(graph: Graph, roots: [RecordId]) -> Plan fails Missing | Blocke
     }
   }
 
-  Plan { deleted: doomed.deletions, cleared }
+  Plan { deleted: doomed.deletions, cleared, roots, revision: graph.revision }
+}
+
+internal fn apply(edit graph: Graph, previewed: Plan) fails Stale {
+  if previewed.revision != graph.revision { fail Stale {} }
+
+  // Two copies of a catalog can reach the same revision by different edits. So the plan is made
+  // again, and one whose effect would be different here is stale too.
+  current = plan(graph, previewed.roots) catch _ { fail Stale {} }
+  if current.deleted != previewed.deleted or current.cleared != previewed.cleared { fail Stale {} }
+
+  graph.remove(current.deleted.map(deletion => deletion.record))
 }
 
 // Searches breadth first, with the list of deletions as its queue.

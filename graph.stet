@@ -10,6 +10,8 @@ internal type Graph {
   // For each table, the last number that it gave to a record.
   last_numbers: List<Int> = [],
   internal readonly names: Frozen<Names> = Frozen.of(Names {}),
+  // Counts the edits, so that a plan can tell whether there has been one since it was made.
+  internal readonly revision: Int = 0,
 }
 
 // The record was deleted, or its id came from another catalog.
@@ -57,6 +59,7 @@ internal fn Graph.add_link(
 ) -> LinkId {
   @names.edit_value((edit names) => names.links.push(name))
   @links.push(Relation(from_table, to_table, on_delete))
+  @revision += 1
   LinkId(@links.size - 1)
 }
 
@@ -80,6 +83,7 @@ internal fn Graph.require_link(edit self, link: LinkId) fails LinkError {
   }
 
   @links[link.number].is_required = true
+  @revision += 1
 }
 
 internal fn Graph.insert(edit self, table: Size, pointers: [Pointer]) -> RecordId
@@ -92,6 +96,7 @@ internal fn Graph.insert(edit self, table: Size, pointers: [Pointer]) -> RecordI
   record = RecordId(table, @last_numbers[table])
   @records.add(record)
   for pointer in pointers { @links[pointer.link.number].set(record, pointer.target) }
+  @revision += 1
   record
 }
 
@@ -123,6 +128,7 @@ internal fn Graph.set_link(edit self, link: LinkId, referrer: RecordId, target: 
   @check_exists(referrer, @links[link.number].from_table)
   @check_exists(target, @links[link.number].to_table)
   @links[link.number].set(referrer, target)
+  @revision += 1
 }
 
 internal fn Graph.clear_link(edit self, link: LinkId, referrer: RecordId)
@@ -132,6 +138,23 @@ internal fn Graph.clear_link(edit self, link: LinkId, referrer: RecordId)
   @check_exists(referrer, @links[link.number].from_table)
   if @links[link.number].is_required { fail LinkError.required(@names.link(link)) }
   @links[link.number].clear(referrer)
+  @revision += 1
+}
+
+// Records that a record's value is being changed.
+internal fn Graph.touch(edit self, record: RecordId, table: Size) fails Missing {
+  @check_exists(record, table)
+  @revision += 1
+}
+
+// Removes the records, and every reference from or to them.
+internal fn Graph.remove(edit self, doomed: [RecordId]) {
+  for edit relation in @links {
+    for record in doomed { relation.forget(record) }
+  }
+
+  for record in doomed { @records.swap_remove(record) }
+  @revision += 1
 }
 
 // Returns the references to a record, by all the links that have that rule.

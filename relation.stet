@@ -45,3 +45,11 @@ internal fn Relation.clear(edit self, referrer: RecordId) {
   others.swap_remove(referrer)
   if others.is_empty() { @referrers.swap_remove(target) }
 }
+
+// Drops every reference from or to the record.
+internal fn Relation.forget(edit self, record: RecordId) {
+  if record.table == @from_table { @clear(record) }
+  if record.table != @to_table { return }
+  referrers = @referrers.swap_remove(record) else return
+  for referrer in referrers { @targets.swap_remove(referrer) }
+}

@@ -17,6 +17,7 @@ pub type OnDelete = relation.OnDelete
 pub type Plan = deletion.Plan
 pub type Deletion = deletion.Deletion
 pub type Blocked = deletion.Blocked
+pub type Stale = deletion.Stale
 pub type Missing = graph.Missing
 pub type LinkError = graph.LinkError
 
@@ -54,7 +55,13 @@ pub trait Holds<T: Owned>: Owned {
 }
 
 // Owns a set of tables, and the links between them. A call that fails changes nothing.
-pub type Catalog<Tables: Owned> { tables: Tables, graph: Graph }
+pub type Catalog<Tables: Owned> {
+  tables: Tables,
+  graph: Graph,
+  // For each table, a function that removes a value from it. A plan doesn't know its records'
+  // types.
+  removers: List<fn(edit Tables, RecordId)> = [],
+}
 
 pub fn Catalog.new(take tables: Tables) -> Catalog<Tables> { Catalog { tables, graph: Graph() } }
 
@@ -101,7 +108,7 @@ pub fn Catalog.update<Tables: Holds<T>, T: Owned>(
   id: Id<T>,
   change: pure fn(edit T) uses nothing,
 ) fails Missing {
-  @graph.check_exists(id.record, @enroll<T>())
+  @graph.touch(id.record, @enroll<T>())
   @tables.edit_table((edit table) => change(edit table.values[id.record]))
 }
 
@@ -131,6 +138,12 @@ pub fn Catalog.plan_delete<Tables: Owned, T>(self, id: Id<T>) -> Plan fails Miss
 // Plans one deletion of several records, from any tables. They can't block each other.
 pub fn Catalog.plan_delete_all(self, records: [RecordId]) -> Plan fails Missing | Blocked {
   deletion.plan(@graph, records)
+}
+
+// Does all that the plan lists, or fails if the catalog has been edited since the plan was made.
+pub fn Catalog.apply(edit self, plan: Plan) fails Stale {
+  deletion.apply(edit @graph, plan)
+  for Deletion { record, .. } in plan.deleted { @removers[record.table](edit @tables, record) }
 }
 
 pub fn Catalog.get<Tables: Holds<T>, T: Owned>(self, id: Id<T>) -> read T? {
@@ -184,7 +197,12 @@ fn Catalog.enroll<Tables: Holds<T>, T: Owned>(edit self) -> Size {
   if @table<T>().number is some(number) { return number }
   number = @graph.add_table(@tables.table().name)
   @tables.edit_table((edit table) => table.number = number)
+  @removers.push(remove_value<Tables, T>(_, _))
   number
+}
+
+fn remove_value<Tables: Holds<T>, T: Owned>(edit tables: Tables, record: RecordId) {
+  tables.edit_table((edit table) => { _ = table.values.swap_remove(record) })
 }
 
 fn oldest_first<T>(take records: List<RecordId>) -> List<Id<T>> {
