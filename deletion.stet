@@ -4,7 +4,7 @@
 // record block a deletion that's about to reach it by a longer path.
 
 import ./graph { Graph, Missing }
-import ./ids { RecordId, Reference }
+import ./ids { Names, RecordId, Reference }
 
 // A record that a plan deletes. The cause is its cascading link to a record that's earlier in the
 // plan, or none if it was asked for by name.
@@ -18,6 +18,20 @@ pub type Plan {
   pub readonly cleared: List<Reference>,
   roots: List<RecordId>,
   revision: Int,
+  names: Frozen<Names>,
+}
+
+// The preview has a line for each record that's deleted, and for each link that's cleared.
+Plan is Shown {
+  fn text(self) -> Text {
+    deletions = @deleted.map(deletion => match deletion.cause {
+      some(cause) => "delete {@names.reference(cause)}"
+      none => "delete {@names.record(deletion.record)}"
+    })
+
+    clears = @cleared.map(reference => "clear the link of {@names.reference(reference)}")
+    if deletions.is_empty() { "delete nothing" } else { (deletions + clears).join("\n") }
+  }
 }
 
 // The catalog has been edited since the plan was made.
@@ -32,7 +46,19 @@ pub type Blocked {
   // The first reference points at a record that was asked for, and each of the others points at the
   // referrer before it. The last one blocks, and the rest cascade. No such chain is shorter.
   pub readonly chain: List<Reference>,
+  names: Frozen<Names>,
 } where not chain.is_empty()
+
+Blocked is Shown {
+  fn text(self) -> Text {
+    var message = "can't delete {@names.record(@chain[0].target)}: "
+    for cascade in @chain[..@chain.size - 1] {
+      message.add("it cascades to {@names.reference(cascade)}, then ")
+    }
+
+    message + "it's blocked by {@names.reference(@chain[@chain.size - 1])}"
+  }
+}
 
 // The record that would survive.
 pub fn Blocked.blocker(self) -> RecordId { @chain[@chain.size - 1].referrer }
@@ -47,7 +73,9 @@ internal fn plan(graph: Graph, roots: [RecordId]) -> Plan fails Missing | Blocke
   var cleared = List<Reference>()
   for deletion in doomed.deletions {
     for reference in graph.references_to(deletion.record, :block) {
-      if doomed.spares(reference.referrer) { fail Blocked { chain: doomed.chain_to(reference) } }
+      if doomed.spares(reference.referrer) {
+        fail Blocked { chain: doomed.chain_to(reference), names: graph.names }
+      }
     }
 
     for reference in graph.references_to(deletion.record, :clear) {
@@ -55,7 +83,7 @@ internal fn plan(graph: Graph, roots: [RecordId]) -> Plan fails Missing | Blocke
     }
   }
 
-  Plan { deleted: doomed.deletions, cleared, roots, revision: graph.revision }
+  Plan { deleted: doomed.deletions, cleared, roots, revision: graph.revision, names: graph.names }
 }
 
 internal fn apply(edit graph: Graph, previewed: Plan) fails Stale {

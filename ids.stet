@@ -27,3 +27,8 @@ internal fn Names.record(self, record: RecordId) -> Text {
 }
 
 internal fn Names.link(self, link: LinkId) -> Str { @links[link.number] }
+
+// As in "orders #7 (placed by: customers #2)".
+internal fn Names.reference(self, reference: Reference) -> Text {
+  "{@record(reference.referrer)} ({@link(reference.link)}: {@record(reference.target)})"
+}
