@@ -19,12 +19,24 @@ internal type Relation {
   // The same references, by their target.
   referrers: Map<RecordId, Set<RecordId>> = Map(),
 }
+  // Each reference joins the link's two tables, and is in both indexes.
+  claim every referrer, target in @targets {
+    referrer.table == @from_table
+      and target.table == @to_table
+      and @referrers.has(target)
+      and @referrers[target].has(referrer)
+  }
+  claim every target, referrers in @referrers {
+    every referrer in referrers { @targets.get(referrer) == target }
+  }
 
 internal fn Relation.new(from_table: Size, to_table: Size, on_delete: OnDelete) -> Relation {
   Relation { from_table, to_table, on_delete }
 }
 
 internal fn Relation.referrers_of(self, target: RecordId) -> List<RecordId> {
+  claim every referrer: RecordId { result.has(referrer) == (@targets.get(referrer) == target) }
+
   if target.table != @to_table { return [] }  // Most links are ruled out here, without a lookup.
   referrers = @referrers.get(target) else return []
   referrers.keys()
@@ -33,6 +45,10 @@ internal fn Relation.referrers_of(self, target: RecordId) -> List<RecordId> {
 // Points the referrer at the target, in place of any earlier one.
 internal fn Relation.set(edit self, referrer: RecordId, target: RecordId) {
   require referrer.table == @from_table, target.table == @to_table
+  claim @targets.get(referrer) == target
+  claim every other: RecordId {
+    other == referrer or @targets.get(other) == (old @targets).get(other)
+  }
 
   @clear(referrer)
   @targets[referrer] = target
@@ -40,6 +56,11 @@ internal fn Relation.set(edit self, referrer: RecordId, target: RecordId) {
 }
 
 internal fn Relation.clear(edit self, referrer: RecordId) {
+  claim not @targets.has(referrer)
+  claim every other: RecordId {
+    other == referrer or @targets.get(other) == (old @targets).get(other)
+  }
+
   target = @targets.swap_remove(referrer) else return
   edit others = @referrers[target]
   others.swap_remove(referrer)
@@ -48,6 +69,14 @@ internal fn Relation.clear(edit self, referrer: RecordId) {
 
 // Drops every reference from or to the record.
 internal fn Relation.forget(edit self, record: RecordId) {
+  claim every referrer: RecordId {
+    if referrer == record or (old @targets).get(referrer) == record {
+      not @targets.has(referrer)
+    } else {
+      @targets.get(referrer) == (old @targets).get(referrer)
+    }
+  }
+
   if record.table == @from_table { @clear(record) }
   if record.table != @to_table { return }
   referrers = @referrers.swap_remove(record) else return
