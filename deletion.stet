@@ -5,6 +5,7 @@
 
 import ./graph { Graph, Missing }
 import ./ids { Names, RecordId, Reference }
+import ./relation { OnDelete }
 
 // A record that a plan deletes. The cause is its cascading link to a record that's earlier in the
 // plan, or none if it was asked for by name.
@@ -65,28 +66,88 @@ pub fn Blocked.blocker(self) -> RecordId { @chain[@chain.size - 1].referrer }
 
 // The records that a deletion reaches, and where each of them is in that list.
 type Doomed { deletions: List<Deletion> = [], positions: Map<RecordId, Size> = Map() }
-
-internal fn plan(graph: Graph, roots: [RecordId]) -> Plan fails Missing | Blocked {
-  for root in roots { graph.check_exists(root, root.table) }
-
-  doomed = follow_cascades(graph, roots)
-  var cleared = List<Reference>()
-  for deletion in doomed.deletions {
-    for reference in graph.references_to(deletion.record, :block) {
-      if doomed.spares(reference.referrer) {
-        fail Blocked { chain: doomed.chain_to(reference), names: graph.names }
-      }
-    }
-
-    for reference in graph.references_to(deletion.record, :clear) {
-      if doomed.spares(reference.referrer) { cleared.push(reference) }
+  claim every position, deletion in @deletions { @positions.get(deletion.record) == position }
+  claim every record, position in @positions {
+    position < @deletions.size and @deletions[position].record == record
+  }
+  // Causes lead back toward the start of the list, so no circle can justify itself.
+  claim every position, deletion in @deletions {
+    if deletion.cause is some(cause) {
+      cause.referrer == deletion.record
+        and @positions.has(cause.target)
+        and @positions[cause.target] < position
     }
   }
 
+internal fn plan(graph: Graph, roots: [RecordId]) -> Plan fails Missing | Blocked {
+  spec reached = follow_cascades(graph, roots)
+
+  claim (fails Missing) == any root in roots { not graph.records.has(root) }
+  claim if succeeds { result.deleted == reached.deletions }
+  claim if succeeds {
+    every record: RecordId { result.deletes(record) == reached.positions.has(record) }
+  }
+
+  claim if succeeds { result.roots == roots and result.revision == graph.revision }
+  claim if succeeds {
+    every it: Reference { not (graph.holds_as(it, :block) and reached.breaks(it)) }
+  }
+
+  claim if succeeds {
+    every it: Reference {
+      result.cleared.has(it) == (graph.holds_as(it, :clear) and reached.breaks(it))
+    }
+  }
+
+  claim if fails Blocked(refusal) {
+    is_path(graph, roots, refusal.chain)
+      and graph.holds_as(refusal.chain[refusal.chain.size - 1], :block)
+      and reached.breaks(refusal.chain[refusal.chain.size - 1])
+  }
+
+  for root in roots { graph.check_exists(root, root.table) }
+
+  doomed = follow_cascades(graph, roots)
+  if doomed.broken_references(graph, :block).first() is some(nearest) {
+    fail Blocked { chain: doomed.chain_to(nearest), names: graph.names }
+  }
+
+  cleared = doomed.broken_references(graph, :clear)
   Plan { deleted: doomed.deletions, cleared, roots, revision: graph.revision, names: graph.names }
 }
 
 internal fn apply(edit graph: Graph, previewed: Plan) fails Stale {
+  claim if previewed.revision != old graph.revision { fails }
+  claim if plan(old graph, previewed.roots) returns fresh and identical(fresh, previewed) {
+    succeeds
+  }
+
+  claim if fails { identical(graph, old graph) } else { graph.revision > old graph.revision }
+
+  // The preview is the whole truth.
+  claim if succeeds {
+    every record: RecordId {
+      graph.records.has(record)
+        == ((old graph).records.has(record) and not previewed.deletes(record))
+    }
+  }
+
+  claim if succeeds {
+    every it: Reference {
+      graph.holds(it)
+        == ((old graph).holds(it)
+          and not previewed.deletes(it.referrer)
+          and not previewed.cleared.has(it))
+    }
+  }
+
+  // A survivor never loses a link that wasn't declared to be cleared.
+  claim every it: Reference {
+    if (old graph).holds(it) and graph.records.has(it.referrer) {
+      graph.holds(it) or (old graph).holds_as(it, :clear)
+    }
+  }
+
   if previewed.revision != graph.revision { fail Stale {} }
 
   // Two copies of a catalog can reach the same revision by different edits. So the plan is made
@@ -94,15 +155,53 @@ internal fn apply(edit graph: Graph, previewed: Plan) fails Stale {
   current = plan(graph, previewed.roots) catch _ { fail Stale {} }
   if current.deleted != previewed.deleted or current.cleared != previewed.cleared { fail Stale {} }
 
-  graph.remove(current.deleted.map(deletion => deletion.record))
+  doomed = current.deleted.map(deletion => deletion.record)
+  prove every record: RecordId { doomed.has(record) == current.deletes(record) }
+  prove every record: RecordId { doomed.has(record) == previewed.deletes(record) }
+  prove every it: Reference {
+    current.cleared.has(it)
+      == (graph.holds(it) and doomed.has(it.target) and not doomed.has(it.referrer))
+  }
+
+  prove every it in current.cleared { graph.holds_as(it, :clear) }
+  graph.remove(doomed)
 }
 
 // Searches breadth first, with the list of deletions as its queue.
 fn follow_cascades(graph: Graph, roots: [RecordId]) -> Doomed {
+  claim every root in roots { not result.spares(root) }
+  claim every it: Reference { not (graph.holds_as(it, :cascade) and result.breaks(it)) }
+  claim result.is_justified(graph, roots)
+
   var doomed = Doomed {}, next = 0
-  for root in roots { doomed.add(Deletion { record: root, cause: none }) }
+  for done, root in roots {
+    invariant every earlier in roots[..done] { not doomed.spares(earlier) }
+    invariant doomed.is_justified(graph, roots)
+
+    doomed.add(Deletion { record: root, cause: none })
+  }
+
   while next < doomed.deletions.size {
-    for reference in graph.references_to(doomed.deletions[next].record, :cascade) {
+    invariant every root in roots { not doomed.spares(root) }
+    invariant doomed.is_justified(graph, roots)
+    invariant every it: Reference {
+      if graph.holds_as(it, :cascade) and doomed.breaks(it) { doomed.positions[it.target] >= next }
+    }
+
+    target = doomed.deletions[next].record
+    references = graph.references_to(target, :cascade)
+    for done, reference in references {
+      invariant doomed.positions.get(target) == next
+      invariant every root in roots { not doomed.spares(root) }
+      invariant doomed.is_justified(graph, roots)
+      invariant every it: Reference {
+        if graph.holds_as(it, :cascade) and doomed.breaks(it) {
+          doomed.positions[it.target] >= next
+        }
+      }
+
+      invariant every it in references[..done] { not doomed.spares(it.referrer) }
+
       doomed.add(Deletion { record: reference.referrer, cause: reference })
     }
 
@@ -116,19 +215,89 @@ fn Doomed.spares(self, record: RecordId) -> Bool { not @positions.has(record) }
 
 // A record that's reached again keeps its first cause, which is what ends a circle.
 fn Doomed.add(edit self, deletion: Deletion) {
+  proved require if deletion.cause is some(cause) {
+    cause.referrer == deletion.record and not @spares(cause.target)
+  }
+
   if not @spares(deletion.record) { return }
   @positions[deletion.record] = @deletions.size
   @deletions.push(deletion)
 }
 
+// Returns the references from survivors to doomed records, by the links that have that rule. Those
+// nearest to a root come first.
+fn Doomed.broken_references(self, graph: Graph, on_delete: OnDelete) -> List<Reference> {
+  claim every it: Reference {
+    result.has(it) == (graph.holds_as(it, on_delete) and @breaks(it))
+  }
+
+  var broken = List<Reference>()
+  for done, deletion in @deletions {
+    invariant every it: Reference {
+      broken.has(it)
+        == (graph.holds_as(it, on_delete) and @breaks(it) and @positions[it.target] < done)
+    }
+
+    references = graph.references_to(deletion.record, on_delete)
+    broken.append(references.filter(it => @spares(it.referrer)))
+  }
+
+  broken
+}
+
 // Returns the cascades that lead from a root to the reference's target, and then the reference.
 fn Doomed.chain_to(self, last: Reference) -> List<Reference> {
+  claim result.size > 0 and result[result.size - 1] == last
+  claim @positions.has(result[0].target) and @deletions[@positions[result[0].target]].cause is none
+  claim every at in 1..result.size {
+    result[at].target == result[at - 1].referrer and @is_cause(result[at - 1])
+  }
+
   var chain: List<Reference> = [last], position = @positions[last.target]
   while @deletions[position].cause is some(cause) {
+    decreases position
+    invariant chain.size > 0 and chain[0] == last
+    invariant @positions.get(chain[chain.size - 1].target) == position
+    invariant every at in 1..chain.size {
+      chain[at - 1].target == chain[at].referrer and @is_cause(chain[at])
+    }
+
     chain.push(cause)
     position = @positions[cause.target]
   }
 
   chain.reverse()
   chain
+}
+
+internal spec fn Plan.deletes(self, record: RecordId) -> Bool {
+  any deletion in @deleted { deletion.record == record }
+}
+
+// Whether the reference goes from a survivor to a doomed record.
+spec fn Doomed.breaks(self, reference: Reference) -> Bool {
+  @positions.has(reference.target) and not @positions.has(reference.referrer)
+}
+
+spec fn Doomed.is_cause(self, reference: Reference) -> Bool {
+  @positions.get(reference.referrer) is some(position)
+    and position < @deletions.size
+    and @deletions[position].cause == reference
+}
+
+// Whether each doomed record is a root, or has a cascading link as its cause.
+spec fn Doomed.is_justified(self, graph: Graph, roots: [RecordId]) -> Bool {
+  every deletion in @deletions {
+    match deletion.cause {
+      some(cause) => graph.holds_as(cause, :cascade)
+      none => roots.has(deletion.record)
+    }
+  }
+}
+
+// Whether the chain starts at a root, and cascades from there to the target of its last reference.
+spec fn is_path(graph: Graph, roots: [RecordId], chain: [Reference]) -> Bool {
+  chain.size > 0 and roots.has(chain[0].target) and every at in 1..chain.size {
+    graph.holds_as(chain[at - 1], :cascade) and chain[at].target == chain[at - 1].referrer
+  }
 }

@@ -13,6 +13,30 @@ internal type Graph {
   // Counts the edits, so that a plan can tell whether there has been one since it was made.
   internal readonly revision: Int = 0,
 }
+  // No link points at a missing record, or starts from one.
+  claim every relation in @links {
+    every referrer, target in relation.targets { @records.has(referrer) and @records.has(target) }
+  }
+  // No record lacks a required link.
+  claim every relation in @links {
+    if relation.is_required {
+      relation.on_delete != :clear and every record in @records {
+        if record.table == relation.from_table { relation.targets.has(record) }
+      }
+    }
+  }
+  // A deleted record never comes back.
+  claim every record in @records { was_issued(@last_numbers, record) }
+  claim every method {
+    every record: RecordId {
+      if (old self).has_deleted(record) { @has_deleted(record) }
+    }
+  }
+  // Every edit raises the revision, and a refused one changes nothing. Numbering a table isn't an
+  // edit, since a user can't see it.
+  claim every method except [add_table] {
+    identical(self, old self) or (succeeds and @revision > old @revision)
+  }
 
 // The record was deleted, or its id came from another catalog.
 pub type Missing { pub readonly record: RecordId, label: Text }
@@ -45,6 +69,8 @@ internal fn Graph.new() -> Graph { Graph {} }
 
 // Returns the new table's number.
 internal fn Graph.add_table(edit self, name: Str) -> Size {
+  claim identical(self, Graph { ..old self, names: @names, last_numbers: @last_numbers })
+
   @names.edit_value((edit names) => names.tables.push(name))
   @last_numbers.push(0)
   @last_numbers.size - 1
@@ -65,6 +91,8 @@ internal fn Graph.add_link(
 
 // Fails unless the record exists, and is in that table.
 internal fn Graph.check_exists(self, record: RecordId, table: Size) fails Missing {
+  claim succeeds == (record.table == table and @records.has(record))
+
   if record.table != table or not @records.has(record) {
     fail Missing { record, label: @names.record(record) }
   }
@@ -90,12 +118,31 @@ internal fn Graph.insert(edit self, table: Size, pointers: [Pointer]) -> RecordI
     fails Missing | LinkError {
   require table < @last_numbers.size
   require pointers.all(pointer => @starts_at(pointer.link, table))
+  claim if succeeds {
+    @records.has(result) and not was_issued(old @last_numbers, result)
+  }
 
   @check_pointers(table, pointers)
   @last_numbers[table] += 1
   record = RecordId(table, @last_numbers[table])
   @records.add(record)
-  for pointer in pointers { @links[pointer.link.number].set(record, pointer.target) }
+  for done, pointer in pointers {
+    invariant @links.size == old @links.size
+    invariant every number, relation in @links {
+      relation.is_like((old @links)[number]) and every other: RecordId {
+        other == record or relation.targets.get(other) == (old @links)[number].targets.get(other)
+      }
+    }
+
+    invariant every relation in @links {
+      if relation.targets.get(record) is some(target) { @records.has(target) }
+    }
+
+    invariant every given in pointers[..done] { @links[given.link.number].targets.has(record) }
+
+    @links[pointer.link.number].set(record, pointer.target)
+  }
+
   @revision += 1
   record
 }
@@ -106,6 +153,18 @@ fn Graph.starts_at(self, link: LinkId, table: Size) -> Bool {
 
 // Fails unless a new record in the table could have exactly these links.
 fn Graph.check_pointers(self, table: Size, pointers: [Pointer]) fails Missing | LinkError {
+  claim if succeeds {
+    every pointer in pointers { @records.has(pointer.target) }
+  }
+
+  claim if succeeds {
+    every number, relation in @links {
+      if relation.from_table == table and relation.is_required {
+        any pointer in pointers { pointer.link.number == number }
+      }
+    }
+  }
+
   for index, pointer in pointers {
     @check_exists(pointer.target, @links[pointer.link.number].to_table)
     if pointers[..index].any(earlier => earlier.link == pointer.link) {
@@ -149,16 +208,63 @@ internal fn Graph.touch(edit self, record: RecordId, table: Size) fails Missing 
 
 // Removes the records, and every reference from or to them.
 internal fn Graph.remove(edit self, doomed: [RecordId]) {
-  for edit relation in @links {
-    for record in doomed { relation.forget(record) }
+  proved require every it: Reference {
+    if @holds(it) and doomed.has(it.target) { doomed.has(it.referrer) or @holds_as(it, :clear) }
   }
 
-  for record in doomed { @records.swap_remove(record) }
+  claim every record: RecordId {
+    @records.has(record) == ((old @records).has(record) and not doomed.has(record))
+  }
+
+  claim every it: Reference {
+    @holds(it)
+      == ((old self).holds(it) and not doomed.has(it.referrer) and not doomed.has(it.target))
+  }
+
+  claim @revision > old @revision
+
+  prove every number, relation in @links {
+    every referrer, target in relation.targets {
+      @holds(Reference { referrer, link: LinkId(number), target })
+    }
+  }
+
+  prove every relation in @links {
+    every referrer, target in relation.targets {
+      if relation.is_required and doomed.has(target) { doomed.has(referrer) }
+    }
+  }
+
+  for number in 0..@links.size {
+    invariant @links.size == old @links.size
+    invariant every at, relation in @links {
+      if at < number {
+        relation.is_without((old @links)[at], doomed)
+      } else {
+        identical(relation, (old @links)[at])
+      }
+    }
+
+    @links[number].forget_all(doomed)
+  }
+
+  for done, record in doomed {
+    invariant every other: RecordId {
+      @records.has(other) == ((old @records).has(other) and not doomed[..done].has(other))
+    }
+
+    @records.swap_remove(record)
+  }
+
   @revision += 1
 }
 
 // Returns the references to a record, by all the links that have that rule.
 internal fn Graph.references_to(self, target: RecordId, on_delete: OnDelete) -> List<Reference> {
+  claim every it: Reference {
+    result.has(it) == (it.target == target and @holds_as(it, on_delete))
+  }
+
   var references = List<Reference>()
   for number, relation in @links {
     if relation.on_delete != on_delete { continue }
@@ -168,4 +274,22 @@ internal fn Graph.references_to(self, target: RecordId, on_delete: OnDelete) -> 
   }
 
   references
+}
+
+// Whether the referrer points at the target by that link.
+internal spec fn Graph.holds(self, reference: Reference) -> Bool {
+  reference.link.number < @links.size
+    and @links[reference.link.number].targets.get(reference.referrer) == reference.target
+}
+
+internal spec fn Graph.holds_as(self, reference: Reference, on_delete: OnDelete) -> Bool {
+  @holds(reference) and @links[reference.link.number].on_delete == on_delete
+}
+
+spec fn Graph.has_deleted(self, record: RecordId) -> Bool {
+  was_issued(@last_numbers, record) and not @records.has(record)
+}
+
+spec fn was_issued(last_numbers: [Int], record: RecordId) -> Bool {
+  record.table < last_numbers.size and record.number <= last_numbers[record.table]
 }

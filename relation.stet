@@ -67,8 +67,18 @@ internal fn Relation.clear(edit self, referrer: RecordId) {
   if others.is_empty() { @referrers.swap_remove(target) }
 }
 
-// Drops every reference from or to the record.
-internal fn Relation.forget(edit self, record: RecordId) {
+// Drops every reference from or to any of the records.
+internal fn Relation.forget_all(edit self, records: [RecordId]) {
+  claim @is_without(old self, records)
+
+  for done, record in records {
+    invariant @is_without(old self, records[..done])
+
+    @forget(record)
+  }
+}
+
+fn Relation.forget(edit self, record: RecordId) {
   claim every referrer: RecordId {
     if referrer == record or (old @targets).get(referrer) == record {
       not @targets.has(referrer)
@@ -81,4 +91,25 @@ internal fn Relation.forget(edit self, record: RecordId) {
   if record.table != @to_table { return }
   referrers = @referrers.swap_remove(record) else return
   for referrer in referrers { @targets.swap_remove(referrer) }
+}
+
+// Whether the two are declared alike, whatever their references.
+internal spec fn Relation.is_like(self, other: Relation) -> Bool {
+  @from_table == other.from_table
+    and @to_table == other.to_table
+    and @on_delete == other.on_delete
+    and @is_required == other.is_required
+}
+
+// Whether this is `before`, without its references from or to those records.
+internal spec fn Relation.is_without(self, before: Relation, records: [RecordId]) -> Bool {
+  @is_like(before) and every referrer: RecordId {
+    if before.targets.get(referrer) is some(target)
+        and not records.has(referrer)
+        and not records.has(target) {
+      @targets.get(referrer) == target
+    } else {
+      not @targets.has(referrer)
+    }
+  }
 }
