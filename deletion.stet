@@ -270,7 +270,7 @@ fn Doomed.chain_to(self, last: Reference) -> List<Reference> {
   chain
 }
 
-internal spec fn Plan.deletes(self, record: RecordId) -> Bool {
+spec fn Plan.deletes(self, record: RecordId) -> Bool {
   any deletion in @deleted { deletion.record == record }
 }
 

@@ -57,7 +57,7 @@ pub trait Holds<T: Owned>: Owned {
 // Owns a set of tables, and the links between them. A call that fails changes nothing.
 pub type Catalog<Tables: Owned> {
   tables: Tables,
-  graph: Graph,
+  internal readonly graph: Graph,
   // For each table, a function that removes a value from it. A plan doesn't know its records'
   // types.
   removers: List<fn(edit Tables, RecordId)> = [],
@@ -174,6 +174,8 @@ pub fn Catalog.target<Tables: Owned, From, To>(
   link: Link<From, To>,
   referrer: Id<From>,
 ) -> Id<To>? {
+  claim if result is some(target) { @graph.records.has(target.record) }
+
   Id<To> { record: try @relation(link.id).targets.get(referrer.record) }
 }
 

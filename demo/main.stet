@@ -50,8 +50,9 @@ fn main() {
   bob = shop.insert(Customer { name: "Bob" }, [referred_by.to(ann)])
   order = shop.insert(Order { title: "Breakfast" }, [placed_by.to(ann)])
   shop.set_link(latest_order, ann, order)
-  _ = shop.insert(Line { item: "tea", quantity: 2 }, [part_of.to(order)])
+  tea = shop.insert(Line { item: "tea", quantity: 2 }, [part_of.to(order)])
   _ = shop.insert(Line { item: "jam", quantity: 1 }, [part_of.to(order)])
+  _ = shop.insert(Line { item: "toast", quantity: 4 }, [part_of.to(order)])
   invoice = shop.insert(Invoice { cents: 950 }, [bills.to(order)])
 
   // Ann's own link to the order doesn't block, since she wouldn't survive. The invoice would.
@@ -59,7 +60,7 @@ fn main() {
 
   both = [ann.record, invoice.record]
   early_plan = shop.plan_delete_all(both)
-  _ = shop.insert(Line { item: "toast", quantity: 4 }, [part_of.to(order)])
+  shop.update(tea, (edit line) => line.quantity += 1)
   shop.apply(early_plan) catch Stale(stale) { Console.print("Rejected: {stale}") }
 
   plan = shop.plan_delete_all(both)

@@ -1,0 +1,74 @@
+// This file is only here for its proofs, which are about several calls of the public methods. The
+// package's users can't import it.
+
+import ./tables { Catalog, Holds, Id, Link, LinkTo, OnDelete, Plan, Table }
+
+pub data Task { hours: Int }
+pub data Project { tasks: Table<Task> }
+
+Project is Holds<Task> {
+  fn table(self) -> read Table<Task> { @tasks }
+  fn edit_table(edit self, change: fn(edit Table<Task>)) { change(edit @tasks) }
+}
+
+// There's a case for each public method that edits a catalog.
+pub type Edit =
+  | add_link(Text, OnDelete)
+  | require_link(Link<Task, Task>)
+  | insert(Task, List<LinkTo<Task>>)
+  | update(Id<Task>, Int)
+  | set_link(Link<Task, Task>, Id<Task>, Id<Task>)
+  | clear_link(Link<Task, Task>, Id<Task>)
+  | apply(Plan)
+
+// Returns false if the edit is refused.
+fn attempt(edit catalog: Catalog<Project>, change: Edit) -> Bool {
+  claim if result {
+    catalog.graph.revision > old catalog.graph.revision
+  } else {
+    catalog.graph.revision == old catalog.graph.revision
+      and identical(catalog.graph.records, old catalog.graph.records)
+      and identical(catalog.graph.links, old catalog.graph.links)
+  }
+
+  match change {
+    :add_link(name, on_delete) => { _ = catalog.add_link<Task, Task>(name, on_delete) }
+    :require_link(link) => catalog.require_link(link)
+    :insert(task, links) => { _ = catalog.insert(task, links) }
+    :update(id, hours) => catalog.update(id, (edit task) => task.hours = hours)
+    :set_link(link, referrer, target) => catalog.set_link(link, referrer, target)
+    :clear_link(link, referrer) => catalog.clear_link(link, referrer)
+    :apply(plan) => catalog.apply(plan)
+  } catch _ {
+    return false
+  }
+
+  true
+}
+
+// Makes a plan, attempts some edits, and then applies the plan. Returns whether any edit was
+// accepted.
+pub fn plan_then_edit(edit catalog: Catalog<Project>, id: Id<Task>, changes: [Edit]) -> Bool {
+  // If the plan wasn't rejected, then nothing was edited in between.
+  claim if succeeds { not result }
+
+  plan = catalog.plan_delete(id)
+  spec planned_at = catalog.graph.revision
+  var is_edited = false
+  for change in changes {
+    invariant catalog.graph.revision >= planned_at + Int(is_edited)
+
+    if attempt(edit catalog, change) { is_edited = true }
+  }
+
+  catalog.apply(plan)
+  is_edited
+}
+
+// A plan that's applied at once is never rejected.
+pub fn plan_then_apply(edit catalog: Catalog<Project>, id: Id<Task>) {
+  claim succeeds
+
+  plan = catalog.plan_delete(id) catch _ { return }
+  catalog.apply(plan)
+}
