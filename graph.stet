@@ -32,6 +32,13 @@ internal type Graph {
       if (old self).has_deleted(record) { @has_deleted(record) }
     }
   }
+  // A link keeps its rule, and stays required.
+  claim every method {
+    @links.size >= old @links.size and every number, before in old @links {
+      @links[number].on_delete == before.on_delete
+        and (@links[number].is_required or not before.is_required)
+    }
+  }
   // Every edit raises the revision, and a refused one changes nothing. Numbering a table isn't an
   // edit, since a user can't see it.
   claim every method except [add_table] {
@@ -69,6 +76,7 @@ internal fn Graph.new() -> Graph { Graph {} }
 
 // Returns the new table's number.
 internal fn Graph.add_table(edit self, name: Str) -> Size {
+  claim result == old @last_numbers.size and @last_numbers == old @last_numbers + [0]
   claim identical(self, Graph { ..old self, names: @names, last_numbers: @last_numbers })
 
   @names.edit_value((edit names) => names.tables.push(name))
@@ -83,6 +91,10 @@ internal fn Graph.add_link(
   to_table: Size,
   on_delete: OnDelete,
 ) -> LinkId {
+  claim result.number == old @links.size and @links.size == old @links.size + 1
+  claim @links[result.number].on_delete == on_delete
+  claim every it: Reference { @holds(it) == (old self).holds(it) }
+
   @names.edit_value((edit names) => names.links.push(name))
   @links.push(Relation(from_table, to_table, on_delete))
   @revision += 1
@@ -91,7 +103,7 @@ internal fn Graph.add_link(
 
 // Fails unless the record exists, and is in that table.
 internal fn Graph.check_exists(self, record: RecordId, table: Size) fails Missing {
-  claim succeeds == (record.table == table and @records.has(record))
+  claim succeeds == @has_in(record, table)
 
   if record.table != table or not @records.has(record) {
     fail Missing { record, label: @names.record(record) }
@@ -101,6 +113,8 @@ internal fn Graph.check_exists(self, record: RecordId, table: Size) fails Missin
 // Makes sure that every record in the link's table has a target, now and from now on.
 internal fn Graph.require_link(edit self, link: LinkId) fails LinkError {
   require link.number < @links.size
+  claim if succeeds { @links[link.number].is_required }
+  claim every it: Reference { @holds(it) == (old self).holds(it) }
 
   relation = @links[link.number]
   if relation.on_delete == :clear { fail LinkError.cleared_on_delete(@names.link(link)) }
@@ -120,6 +134,16 @@ internal fn Graph.insert(edit self, table: Size, pointers: [Pointer]) -> RecordI
   require pointers.all(pointer => @starts_at(pointer.link, table))
   claim if succeeds {
     @records.has(result) and not was_issued(old @last_numbers, result)
+  }
+
+  claim if succeeds {
+    every other: RecordId {
+      other == result or @records.has(other) == (old @records).has(other)
+    }
+  }
+
+  claim if succeeds {
+    every it: Reference { it.referrer == result or @holds(it) == (old self).holds(it) }
   }
 
   @check_pointers(table, pointers)
@@ -183,6 +207,19 @@ fn Graph.check_pointers(self, table: Size, pointers: [Pointer]) fails Missing | 
 internal fn Graph.set_link(edit self, link: LinkId, referrer: RecordId, target: RecordId)
     fails Missing {
   require link.number < @links.size
+  claim succeeds
+    == (@has_in(referrer, @links[link.number].from_table)
+      and @has_in(target, @links[link.number].to_table))
+  claim if succeeds {
+    every it: Reference {
+      @holds(it)
+        == if it.link == link and it.referrer == referrer {
+          it.target == target
+        } else {
+          (old self).holds(it)
+        }
+    }
+  }
 
   @check_exists(referrer, @links[link.number].from_table)
   @check_exists(target, @links[link.number].to_table)
@@ -193,6 +230,13 @@ internal fn Graph.set_link(edit self, link: LinkId, referrer: RecordId, target: 
 internal fn Graph.clear_link(edit self, link: LinkId, referrer: RecordId)
     fails Missing | LinkError {
   require link.number < @links.size
+  claim succeeds
+    == (@has_in(referrer, @links[link.number].from_table) and not @links[link.number].is_required)
+  claim if succeeds {
+    every it: Reference {
+      @holds(it) == ((old self).holds(it) and not (it.link == link and it.referrer == referrer))
+    }
+  }
 
   @check_exists(referrer, @links[link.number].from_table)
   if @links[link.number].is_required { fail LinkError.required(@names.link(link)) }
@@ -284,6 +328,10 @@ internal spec fn Graph.holds(self, reference: Reference) -> Bool {
 
 internal spec fn Graph.holds_as(self, reference: Reference, on_delete: OnDelete) -> Bool {
   @holds(reference) and @links[reference.link.number].on_delete == on_delete
+}
+
+spec fn Graph.has_in(self, record: RecordId, table: Size) -> Bool {
+  record.table == table and @records.has(record)
 }
 
 spec fn Graph.has_deleted(self, record: RecordId) -> Bool {
