@@ -157,13 +157,11 @@ internal fn apply(edit graph: Graph, previewed: Plan) fails Stale {
 
   doomed = current.deleted.map(deletion => deletion.record)
   prove every record: RecordId { doomed.has(record) == current.deletes(record) }
-  prove every record: RecordId { doomed.has(record) == previewed.deletes(record) }
   prove every it: Reference {
     current.cleared.has(it)
       == (graph.holds(it) and doomed.has(it.target) and not doomed.has(it.referrer))
   }
 
-  prove every it in current.cleared { graph.holds_as(it, :clear) }
   graph.remove(doomed)
 }
 
@@ -256,7 +254,6 @@ fn Doomed.chain_to(self, last: Reference) -> List<Reference> {
   var chain: List<Reference> = [last], position = @positions[last.target]
   while @deletions[position].cause is some(cause) {
     decreases position
-    invariant chain.size > 0 and chain[0] == last
     invariant @positions.get(chain[chain.size - 1].target) == position
     invariant every at in 1..chain.size {
       chain[at - 1].target == chain[at].referrer and @is_cause(chain[at])

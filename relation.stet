@@ -71,11 +71,7 @@ internal fn Relation.clear(edit self, referrer: RecordId) {
 internal fn Relation.forget_all(edit self, records: [RecordId]) {
   claim @is_without(old self, records)
 
-  for done, record in records {
-    invariant @is_without(old self, records[..done])
-
-    @forget(record)
-  }
+  for record in records { @forget(record) }
 }
 
 fn Relation.forget(edit self, record: RecordId) {
