@@ -13,3 +13,14 @@
 5. A call that's refused changes nothing.
 6. The id of a deleted record never finds another record.
 7. A record never lacks a link that I've made required.
+
+## Other rules
+- Every accepted call that edits makes plans stale, even if it sets a link to the target that it had, or applies an empty plan. Reading, planning and refused calls don't.
+- A plan can be applied to a copy of its catalog only if that copy has had the same number of edits, and the deletion would have exactly the same effect there.
+- Ids and links belong to the catalog that made them, and to its later copies. In any other, an id is missing or means some other record, and a link panics or means some other link.
+- A required link can't have the rule `:clear`, and can't be made optional again. To require a link from a table to itself, or all the links of a circle, insert and link the first records before you require it.
+- A record's own link to itself never blocks its deletion.
+- If several survivors block a deletion, the refusal shows one whose chain is shortest.
+- Naming a record twice in one deletion is the same as naming it once. Giving one link twice in an insert is refused.
+- `ids` and `referrers` list the oldest record first.
+- Names of tables and links are only for messages, and needn't be different.

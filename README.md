@@ -1,3 +1,98 @@
 # tables
+Typed in-memory tables joined by declared links, with the reference checks that a database would give you. Deleting a record cascades, clears links or is refused, and you can preview the whole effect first. Links may form circles.
 
-Typed tables joined by declared links, where deleting a record cascades, clears links or is refused, and the whole effect can be previewed.
+Add it to a Stet project with `stet add PATH/TO/THIS/FOLDER shop/tables`, where `shop` is any scope you like.
+
+```stet
+import shop/tables { Blocked, Catalog, Holds, Table }
+
+data Customer { name: Text }
+data Order { cents: Int }
+
+// A table for each type of record, and a line that says which is which.
+data Shop {
+  customers: Table<Customer> = Table.new("customers"),
+  orders: Table<Order> = Table.new("orders"),
+}
+
+Shop is Holds<Customer> {
+  fn table(self) -> read Table<Customer> { @customers }
+  fn edit_table(edit self, change: fn(edit Table<Customer>)) { change(edit @customers) }
+}
+
+Shop is Holds<Order> {
+  fn table(self) -> read Table<Order> { @orders }
+  fn edit_table(edit self, change: fn(edit Table<Order>)) { change(edit @orders) }
+}
+
+fn main() {
+  var shop = Catalog.new(Shop {})
+  placed_by = shop.add_link<Order, Customer>("placed by", :cascade)
+  referred_by = shop.add_link<Customer, Customer>("referred by", :clear)
+
+  ann = shop.insert(Customer { name: "Ann" })
+  _ = shop.insert(Customer { name: "Bob" }, [referred_by.to(ann)])
+  _ = shop.insert(Order { cents: 950 }, [placed_by.to(ann)])
+
+  plan = shop.plan_delete(ann) catch Blocked(refusal) {
+    Console.print("{refusal}")
+    return
+  }
+
+  Console.print("{plan}")
+  shop.apply(plan)
+}
+```
+That prints:
+```text
+delete customers #1
+delete orders #1 (placed by: customers #1)
+clear the link of customers #2 (referred by: customers #1)
+```
+demo/main.stet goes on to a circle of links, a refusal and a stale plan. If other modules use your catalog, write `pub Shop is Holds<…>`.
+
+## Links
+The catalog keeps each link beside its record. An `Id` in one of your own fields is only a value, and isn't checked. For many-to-many, use a table whose records have two links.
+
+| Rule | When the link's target is deleted |
+|-|-|
+| `:cascade` | The referrer is deleted too. |
+| `:clear` | The referrer stays, and its link is cleared. |
+| `:block` | The deletion is refused, unless it would delete the referrer anyway. |
+
+## A catalog's methods
+| Call | What it does | Fails with |
+|-|-|-|
+| `add_link<From, To>(name, rule)` | Declares a link, at any time. | |
+| `require_link(link)` | Makes every `From` have the link, like NOT NULL. | `LinkError` |
+| `insert(value, [link.to(id), …])` | Adds a record with its links, and returns its `Id`. | `Missing`, `LinkError` |
+| `update(id, (edit value) => …)` | Edits a value in place. | `Missing` |
+| `set_link(link, id, target)` | Points a link at a record. | `Missing` |
+| `clear_link(link, id)` | Clears a link. | `Missing`, `LinkError` |
+| `get(id)`, `has(id)`, `count<T>()`, `ids<T>()` | Read a table. | |
+| `target(link, id)`, `referrers(link, id)` | Follow a link, forward or backward. | |
+| `plan_delete(id)` | Returns a `Plan`, and changes nothing. | `Missing`, `Blocked` |
+| `plan_delete_all([id.record, …])` | Plans one deletion of several records, from any tables. | `Missing`, `Blocked` |
+| `apply(plan)` | Does what the plan lists. | `Stale` |
+| `id_of<T>(record)` | Gives a type to a `RecordId` from a plan or a refusal. | |
+
+A `Plan` has the lists `deleted` and `cleared`. A `Blocked` has the `blocker()`, and the `chain` of references that leads to it. Both print as text, as the other failures do.
+
+A deletion takes time in proportion to the references that it reaches, plus its records times the number of declared links. It doesn't depend on the size of the tables. Building a million linked records and deleting them all takes about a second, and up to 500 MB.
+
+## What's proved
+These are about the catalog's register of records and links, for calls that return.
+- No link points at a missing record, and no record lacks a required link.
+- A plan deletes the records that were asked for and all that cascade from them, and nothing else.
+- A deletion is refused exactly when a record that was asked for is missing, or one that would survive has a blocking link to one that wouldn't. A `Blocked` has a real chain, from a record that was asked for to such a survivor.
+- Applying a plan removes just the records and links that it lists, along with those records' own links. A survivor only loses links whose rule is `:clear`.
+- A plan is rejected if any edit has been accepted since it was made, and is accepted if it's applied at once. A refused edit changes no record or link. (proved.stet shows these on a catalog of one table.)
+- A new record never gets the id of a deleted one.
+
+## What's only tested
+- That the typed tables hold a value for just the records in the register, and that the typed methods pass on the right ids, rules and links. Long random runs are compared with a plain model.
+- That a plan lists each cleared link once and the nearest records first, and that a refusal's chain is a shortest one.
+- The wording of previews and failures.
+- That planning ends, and how long it takes. test/large.stet deletes a million records as a tree, as a circle and one by one.
+
+Each `Holds` line is trusted to name the same field in both of its methods.
