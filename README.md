@@ -83,7 +83,7 @@ A deletion takes time in proportion to the references that it reaches, plus its 
 ## What's proved
 These are about the catalog's register of records and links, for calls that return.
 - No link points at a missing record, and no record lacks a required link.
-- A plan deletes the records that were asked for and all that cascade from them, and nothing else.
+- A plan deletes the records that were asked for and all that cascade from them, and nothing else. Planning always ends, whatever circles there are.
 - A deletion is refused exactly when a record that was asked for is missing, or one that would survive has a blocking link to one that wouldn't. A `Blocked` has a real chain, from a record that was asked for to such a survivor.
 - Applying a plan removes just the records and links that it lists, along with those records' own links. A survivor only loses links whose rule is `:clear`.
 - A plan is rejected if any edit has been accepted since it was made, and is accepted if it's applied at once. A refused edit changes no record or link. (proved.stet shows these on a catalog of one table.)
@@ -93,6 +93,6 @@ These are about the catalog's register of records and links, for calls that retu
 - That the typed tables hold a value for just the records in the register, and that the typed methods pass on the right ids, rules and links. Long random runs are compared with a plain model.
 - That a plan lists each cleared link once and the nearest records first, and that a refusal's chain is a shortest one.
 - The wording of previews and failures.
-- That planning ends, and how long it takes. test/large.stet deletes a million records as a tree, as a circle and one by one.
+- How long a deletion takes. test/large.stet deletes a million records as a tree, as a circle and one by one.
 
 Each `Holds` line is trusted to name the same field in both of its methods.

@@ -82,6 +82,7 @@ type Doomed { deletions: List<Deletion> = [], positions: Map<RecordId, Size> = M
 internal fn plan(graph: Graph, roots: [RecordId]) -> Plan fails Missing | Blocked {
   spec reached = follow_cascades(graph, roots)
 
+  claim terminates
   claim (fails Missing) == any root in roots { not graph.records.has(root) }
   claim if succeeds { result.deleted == reached.deletions }
   claim if succeeds {
@@ -170,6 +171,7 @@ fn follow_cascades(graph: Graph, roots: [RecordId]) -> Doomed {
   claim every root in roots { not result.spares(root) }
   claim every it: Reference { not (graph.holds_as(it, :cascade) and result.breaks(it)) }
   claim result.is_justified(graph, roots)
+  claim terminates
 
   var doomed = Doomed {}, next = 0
   for done, root in roots {
@@ -180,12 +182,15 @@ fn follow_cascades(graph: Graph, roots: [RecordId]) -> Doomed {
   }
 
   while next < doomed.deletions.size {
+    decreases graph.records.size + roots.size - next
     invariant every root in roots { not doomed.spares(root) }
     invariant doomed.is_justified(graph, roots)
     invariant every it: Reference {
       if graph.holds_as(it, :cascade) and doomed.breaks(it) { doomed.positions[it.target] >= next }
     }
 
+    // No record is listed twice, so the list can't outgrow the catalog, whatever circles it has.
+    proof pigeonhole(doomed.deletions, it => it.record, graph.records.keys() + roots)
     target = doomed.deletions[next].record
     references = graph.references_to(target, :cascade)
     for done, reference in references {
