@@ -1,7 +1,7 @@
 # tables
 Typed in-memory tables joined by declared links, with the reference checks that a database would give you. Deleting a record cascades, clears links or is refused, and you can preview the whole effect first. Links may form circles.
 
-Add it to a Stet project with `stet add PATH/TO/THIS/FOLDER shop/tables`, where `shop` is any scope you like.
+Add it to a Stet project with `stet add PATH/TO/THIS/FOLDER shop/tables`, where `shop` is any scope you like. Below its entry in your package.stet, write `may use Random`. Each edit draws a number, so that a plan can tell two copies of a catalog apart.
 
 ```stet
 import shop/tables { Blocked, Catalog, Holds, Table }

@@ -6,6 +6,7 @@
 import ./graph { Graph, Missing }
 import ./ids { Names, RecordId, Reference }
 import ./relation { OnDelete }
+import ./revision { Revision }
 
 // A record that a plan deletes. The cause is its cascading link to a record that's earlier in the
 // plan, or none if it was asked for by name.
@@ -18,7 +19,7 @@ pub type Plan {
   // The links that are cleared, in records that survive.
   pub readonly cleared: List<Reference>,
   roots: List<RecordId>,
-  revision: Int,
+  revision: Revision,
   names: Frozen<Names>,
 }
 
@@ -123,7 +124,11 @@ internal fn apply(edit graph: Graph, previewed: Plan) fails Stale {
     succeeds
   }
 
-  claim if fails { identical(graph, old graph) } else { graph.revision > old graph.revision }
+  claim if fails {
+    identical(graph, old graph)
+  } else {
+    graph.revision.count > old graph.revision.count
+  }
 
   // The preview is the whole truth.
   claim if succeeds {
@@ -151,8 +156,8 @@ internal fn apply(edit graph: Graph, previewed: Plan) fails Stale {
 
   if previewed.revision != graph.revision { fail Stale {} }
 
-  // Two copies of a catalog can reach the same revision by different edits. So the plan is made
-  // again, and one whose effect would be different here is stale too.
+  // Two copies of a catalog could draw the same stamp, and sound links mustn't depend on luck. So
+  // the plan is made again, and one whose effect would be different here is stale too.
   current = plan(graph, previewed.roots) catch _ { fail Stale {} }
   if current.deleted != previewed.deleted or current.cleared != previewed.cleared { fail Stale {} }
 

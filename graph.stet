@@ -3,6 +3,7 @@
 
 import ./ids { LinkId, Names, RecordId, Reference }
 import ./relation { OnDelete, Relation }
+import ./revision { Revision }
 
 internal type Graph {
   internal readonly records: Set<RecordId> = Set(),
@@ -10,8 +11,8 @@ internal type Graph {
   // For each table, the last number that it gave to a record.
   last_numbers: List<Int> = [],
   internal readonly names: Frozen<Names> = Frozen.of(Names {}),
-  // Counts the edits, so that a plan can tell whether there has been one since it was made.
-  internal readonly revision: Int = 0,
+  // Changes with each edit, so that a plan can tell whether there has been one since it was made.
+  internal readonly revision: Revision = Revision(),
 }
   // No link points at a missing record, or starts from one.
   claim every relation in @links {
@@ -42,7 +43,7 @@ internal type Graph {
   // Every edit raises the revision, and a refused one changes nothing. Numbering a table isn't an
   // edit, since a user can't see it.
   claim every method except [add_table] {
-    identical(self, old self) or (succeeds and @revision > old @revision)
+    identical(self, old self) or (succeeds and @revision.count > old @revision.count)
   }
 
 // The record was deleted, or its id came from another catalog.
@@ -97,7 +98,7 @@ internal fn Graph.add_link(
 
   @names.edit_value((edit names) => names.links.push(name))
   @links.push(Relation(from_table, to_table, on_delete))
-  @revision += 1
+  @revision = @revision.next()
   LinkId(@links.size - 1)
 }
 
@@ -125,7 +126,7 @@ internal fn Graph.require_link(edit self, link: LinkId) fails LinkError {
   }
 
   @links[link.number].is_required = true
-  @revision += 1
+  @revision = @revision.next()
 }
 
 internal fn Graph.insert(edit self, table: Size, pointers: [Pointer]) -> RecordId
@@ -167,7 +168,7 @@ internal fn Graph.insert(edit self, table: Size, pointers: [Pointer]) -> RecordI
     @links[pointer.link.number].set(record, pointer.target)
   }
 
-  @revision += 1
+  @revision = @revision.next()
   record
 }
 
@@ -224,7 +225,7 @@ internal fn Graph.set_link(edit self, link: LinkId, referrer: RecordId, target: 
   @check_exists(referrer, @links[link.number].from_table)
   @check_exists(target, @links[link.number].to_table)
   @links[link.number].set(referrer, target)
-  @revision += 1
+  @revision = @revision.next()
 }
 
 internal fn Graph.clear_link(edit self, link: LinkId, referrer: RecordId)
@@ -241,13 +242,13 @@ internal fn Graph.clear_link(edit self, link: LinkId, referrer: RecordId)
   @check_exists(referrer, @links[link.number].from_table)
   if @links[link.number].is_required { fail LinkError.required(@names.link(link)) }
   @links[link.number].clear(referrer)
-  @revision += 1
+  @revision = @revision.next()
 }
 
 // Records that a record's value is being changed.
 internal fn Graph.touch(edit self, record: RecordId, table: Size) fails Missing {
   @check_exists(record, table)
-  @revision += 1
+  @revision = @revision.next()
 }
 
 // Removes the records, and every reference from or to them.
@@ -265,7 +266,7 @@ internal fn Graph.remove(edit self, doomed: [RecordId]) {
       == ((old self).holds(it) and not doomed.has(it.referrer) and not doomed.has(it.target))
   }
 
-  claim @revision > old @revision
+  claim @revision.count > old @revision.count
 
   prove every number, relation in @links {
     every referrer, target in relation.targets {
@@ -300,7 +301,7 @@ internal fn Graph.remove(edit self, doomed: [RecordId]) {
     @records.swap_remove(record)
   }
 
-  @revision += 1
+  @revision = @revision.next()
 }
 
 // Returns the references to a record, by all the links that have that rule.

@@ -24,11 +24,18 @@ pub type Edit =
 // Returns false if the edit is refused.
 fn attempt(edit catalog: Catalog<Project>, change: Edit) -> Bool {
   claim if result {
-    catalog.graph.revision > old catalog.graph.revision
+    catalog.graph.revision.count > old catalog.graph.revision.count
   } else {
     catalog.graph.revision == old catalog.graph.revision
       and identical(catalog.graph.records, old catalog.graph.records)
       and identical(catalog.graph.links, old catalog.graph.links)
+  }
+
+  // An accepted edit keeps a stamp that it drew itself, so no other copy can have it but by chance.
+  claim if result {
+    any Random.below(limit) returned stamp {
+      limit == (1 << 63) - 1 and catalog.graph.revision.stamp == stamp
+    }
   }
 
   match change {
@@ -53,10 +60,10 @@ pub fn plan_then_edit(edit catalog: Catalog<Project>, id: Id<Task>, changes: [Ed
   claim if succeeds { not result }
 
   plan = catalog.plan_delete(id)
-  spec planned_at = catalog.graph.revision
+  spec planned_at = catalog.graph.revision.count
   var is_edited = false
   for change in changes {
-    invariant catalog.graph.revision >= planned_at + Int(is_edited)
+    invariant catalog.graph.revision.count >= planned_at + Int(is_edited)
 
     if attempt(edit catalog, change) { is_edited = true }
   }

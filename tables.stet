@@ -71,7 +71,7 @@ pub fn Catalog.add_link<Tables: Holds<From> + Holds<To>, From: Owned, To: Owned>
   edit self,
   name: Str,
   on_delete: OnDelete,
-) -> Link<From, To> {
+) -> Link<From, To> uses Random {
   from_table = @enroll<From>()
   to_table = @enroll<To>()
   Link { id: @graph.add_link(name, from_table, to_table, on_delete) }
@@ -80,7 +80,7 @@ pub fn Catalog.add_link<Tables: Holds<From> + Holds<To>, From: Owned, To: Owned>
 // From now on, every record of type From has to have this link. Fails if one already lacks it, or
 // if it's a link that deletions clear.
 pub fn Catalog.require_link<Tables: Owned, From, To>(edit self, link: Link<From, To>)
-    fails LinkError {
+    fails LinkError uses Random {
   @graph.require_link(link.id)
 }
 
@@ -90,7 +90,7 @@ pub fn Catalog.insert<Tables: Holds<T>, T: Owned>(
   edit self,
   take value: T,
   links: [LinkTo<T>] = [],
-) -> Id<T> fails Missing | LinkError {
+) -> Id<T> fails Missing | LinkError uses Random {
   record = @graph.insert(@enroll<T>(), links.map(link => link.pointer))
 
   // A closure can't move what it captures, but it can empty an optional.
@@ -107,7 +107,7 @@ pub fn Catalog.update<Tables: Holds<T>, T: Owned>(
   edit self,
   id: Id<T>,
   change: pure fn(edit T) uses nothing,
-) fails Missing {
+) fails Missing uses Random {
   @graph.touch(id.record, @enroll<T>())
   @tables.edit_table((edit table) => change(edit table.values[id.record]))
 }
@@ -118,7 +118,7 @@ pub fn Catalog.set_link<Tables: Owned, From, To>(
   link: Link<From, To>,
   referrer: Id<From>,
   target: Id<To>,
-) fails Missing {
+) fails Missing uses Random {
   @graph.set_link(link.id, referrer.record, target.record)
 }
 
@@ -126,7 +126,7 @@ pub fn Catalog.clear_link<Tables: Owned, From, To>(
   edit self,
   link: Link<From, To>,
   referrer: Id<From>,
-) fails Missing | LinkError {
+) fails Missing | LinkError uses Random {
   @graph.clear_link(link.id, referrer.record)
 }
 
@@ -141,7 +141,7 @@ pub fn Catalog.plan_delete_all(self, records: [RecordId]) -> Plan fails Missing 
 }
 
 // Does all that the plan lists, or fails if the catalog has been edited since the plan was made.
-pub fn Catalog.apply(edit self, plan: Plan) fails Stale {
+pub fn Catalog.apply(edit self, plan: Plan) fails Stale uses Random {
   deletion.apply(edit @graph, plan)
   for Deletion { record, .. } in plan.deleted { @removers[record.table](edit @tables, record) }
 }

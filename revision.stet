@@ -1,0 +1,15 @@
+// Tells one state of a catalog from every other, so that a plan knows which one it was made for.
+
+const stamp_count = Int.max_value()
+
+// The count never repeats while a catalog is edited. But putting back a copy rewinds it, along with
+// everything else in the catalog, so each edit also draws a random stamp.
+internal type Revision { internal readonly count: Int = 0, internal readonly stamp: Int = 0 }
+
+Revision is Equal
+
+internal fn Revision.new() -> Revision { Revision {} }
+
+internal fn Revision.next(self) -> Revision {
+  Revision { count: @count + 1, stamp: Random.below(stamp_count) }
+}
