@@ -33,12 +33,21 @@ internal type Graph {
       if (old self).has_deleted(record) { @has_deleted(record) }
     }
   }
-  // A link keeps its rule, and stays required.
+  // A link keeps its tables and its rule, and stays required.
   claim every method {
     @links.size >= old @links.size and every number, before in old @links {
-      @links[number].on_delete == before.on_delete
+      @links[number].from_table == before.from_table
+        and @links[number].to_table == before.to_table
+        and @links[number].on_delete == before.on_delete
         and (@links[number].is_required or not before.is_required)
     }
+  }
+  // Each of these is changed only by the methods that are meant to change it.
+  claim every method except [insert, remove] { identical(@records, old @records) }
+  claim every method except [add_link] { @links.size == old @links.size }
+  claim every method except [require_link] {
+    @links.size >= old @links.size
+      and every number, before in old @links { @links[number].is_required == before.is_required }
   }
   // Every edit raises the revision, and a refused one changes nothing. Numbering a table isn't an
   // edit, since a user can't see it.
@@ -93,7 +102,8 @@ internal fn Graph.add_link(
   on_delete: OnDelete,
 ) -> LinkId {
   claim result.number == old @links.size and @links.size == old @links.size + 1
-  claim @links[result.number].on_delete == on_delete
+  claim @links[result.number].from_table == from_table, @links[result.number].to_table == to_table
+  claim @links[result.number].on_delete == on_delete, not @links[result.number].is_required
   claim every it: Reference { @holds(it) == (old self).holds(it) }
 
   @names.edit_value((edit names) => names.links.push(name))
@@ -114,7 +124,19 @@ internal fn Graph.check_exists(self, record: RecordId, table: Size) fails Missin
 // Makes sure that every record in the link's table has a target, now and from now on.
 internal fn Graph.require_link(edit self, link: LinkId) fails LinkError {
   require link.number < @links.size
-  claim if succeeds { @links[link.number].is_required }
+  spec before = (old @links)[link.number]
+
+  claim succeeds
+    == (before.on_delete != :clear and every record in old @records {
+      if record.table == before.from_table { before.targets.has(record) }
+    })
+
+  claim if succeeds {
+    @links.size == old @links.size and every number, it in @links {
+      it.is_required == (number == link.number or (old @links)[number].is_required)
+    }
+  }
+
   claim every it: Reference { @holds(it) == (old self).holds(it) }
 
   relation = @links[link.number]
@@ -133,8 +155,9 @@ internal fn Graph.insert(edit self, table: Size, pointers: [Pointer]) -> RecordI
     fails Missing | LinkError {
   require table < @last_numbers.size
   require pointers.all(pointer => @starts_at(pointer.link, table))
+  claim succeeds == (old self).allows(table, pointers)
   claim if succeeds {
-    @records.has(result) and not was_issued(old @last_numbers, result)
+    @has_in(result, table) and not was_issued(old @last_numbers, result)
   }
 
   claim if succeeds {
@@ -145,6 +168,13 @@ internal fn Graph.insert(edit self, table: Size, pointers: [Pointer]) -> RecordI
 
   claim if succeeds {
     every it: Reference { it.referrer == result or @holds(it) == (old self).holds(it) }
+  }
+
+  // The new record has just the links that it was given.
+  claim if succeeds {
+    every it: Pointer {
+      @holds(Reference { referrer: result, link: it.link, target: it.target }) == pointers.has(it)
+    }
   }
 
   @check_pointers(table, pointers)
@@ -163,7 +193,15 @@ internal fn Graph.insert(edit self, table: Size, pointers: [Pointer]) -> RecordI
       if relation.targets.get(record) is some(target) { @records.has(target) }
     }
 
-    invariant every given in pointers[..done] { @links[given.link.number].targets.has(record) }
+    invariant every given in pointers[..done] {
+      @links[given.link.number].targets.get(record) == given.target
+    }
+
+    invariant every number, relation in @links {
+      if relation.targets.has(record) {
+        any given in pointers[..done] { given.link.number == number }
+      }
+    }
 
     @links[pointer.link.number].set(record, pointer.target)
   }
@@ -178,17 +216,7 @@ fn Graph.starts_at(self, link: LinkId, table: Size) -> Bool {
 
 // Fails unless a new record in the table could have exactly these links.
 fn Graph.check_pointers(self, table: Size, pointers: [Pointer]) fails Missing | LinkError {
-  claim if succeeds {
-    every pointer in pointers { @records.has(pointer.target) }
-  }
-
-  claim if succeeds {
-    every number, relation in @links {
-      if relation.from_table == table and relation.is_required {
-        any pointer in pointers { pointer.link.number == number }
-      }
-    }
-  }
+  claim succeeds == @allows(table, pointers)
 
   for index, pointer in pointers {
     @check_exists(pointer.target, @links[pointer.link.number].to_table)
@@ -247,6 +275,9 @@ internal fn Graph.clear_link(edit self, link: LinkId, referrer: RecordId)
 
 // Records that a record's value is being changed.
 internal fn Graph.touch(edit self, record: RecordId, table: Size) fails Missing {
+  claim succeeds == @has_in(record, table)
+  claim identical(@links, old @links)
+
   @check_exists(record, table)
   @revision = @revision.next()
 }
@@ -333,6 +364,22 @@ internal spec fn Graph.holds_as(self, reference: Reference, on_delete: OnDelete)
 
 spec fn Graph.has_in(self, record: RecordId, table: Size) -> Bool {
   record.table == table and @records.has(record)
+}
+
+// Whether a new record may have these links. Each target has to exist, no link may be given twice,
+// and no required one may be left out.
+spec fn Graph.allows(self, table: Size, pointers: [Pointer]) -> Bool {
+  (every it in pointers {
+    it.link.number < @links.size and @has_in(it.target, @links[it.link.number].to_table)
+  })
+    and (every at, it in pointers {
+      every earlier in 0..at { pointers[earlier].link != it.link }
+    })
+    and every number, relation in @links {
+      if relation.from_table == table and relation.is_required {
+        any it in pointers { it.link.number == number }
+      }
+    }
 }
 
 spec fn Graph.has_deleted(self, record: RecordId) -> Bool {
