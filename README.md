@@ -95,4 +95,5 @@ These are about the catalog's register of records and links, for calls that retu
 - The wording of previews and failures.
 - How long a deletion takes. test/large.stet deletes a million records as a tree, as a circle and one by one.
 
-Each `Holds` line is trusted to name the same field in both of its methods.
+## What's checked at run time
+Each edit of a table checks that its `Holds` line calls `change` once, on the table that `table` returns, and panics if not. A line is still trusted to do nothing else.

@@ -42,13 +42,16 @@ pub type Table<T: Owned> {
   // The catalog numbers a table when it first needs it.
   number: Size? = none,
   values: Map<RecordId, T> = Map(),
+  // Shows whether an edit through a `Holds` line arrived here.
+  edit_count: Int = 0,
 }
 
 // The name is used in messages.
 pub fn Table.new(take name: Text) -> Table<T> { Table { name } }
 
 // Says which field of your record of tables is the table of T. Both members have to name the same
-// field, and do nothing else.
+// field, and do nothing else. An edit panics unless `edit_table` calls `change` once, on the table
+// that `table` returns.
 pub trait Holds<T: Owned>: Owned {
   table(self) -> read Table<T> uses nothing
   edit_table(edit self, change: fn(edit Table<T>)) uses nothing
@@ -95,8 +98,8 @@ pub fn Catalog.insert<Tables: Holds<T>, T: Owned>(
 
   // A closure can't move what it captures, but it can empty an optional.
   var unstored: T? = value
-  @tables.edit_table((edit table) => {
-    table.values[record] = unstored.take() else panic("edit_table calls its closure only once")
+  edit_checked<Tables, T>(edit @tables, (edit table) => {
+    table.values[record] = unstored.take() else panic("edit_checked calls its closure only once")
   })
 
   Id { record }
@@ -109,7 +112,7 @@ pub fn Catalog.update<Tables: Holds<T>, T: Owned>(
   change: pure fn(edit T) uses nothing,
 ) fails Missing uses Random {
   @graph.touch(id.record, @enroll<T>())
-  @tables.edit_table((edit table) => change(edit table.values[id.record]))
+  edit_checked<Tables, T>(edit @tables, (edit table) => change(edit table.values[id.record]))
 }
 
 // Points a record's link at the target, in place of any earlier one.
@@ -198,13 +201,33 @@ fn Catalog.table<Tables: Holds<T>, T: Owned>(self) -> read Table<T> { @tables.ta
 fn Catalog.enroll<Tables: Holds<T>, T: Owned>(edit self) -> Size {
   if @table<T>().number is some(number) { return number }
   number = @graph.add_table(@tables.table().name)
-  @tables.edit_table((edit table) => table.number = number)
+  edit_checked<Tables, T>(edit @tables, (edit table) => table.number = number)
   @removers.push(remove_value<Tables, T>(_, _))
   number
 }
 
 fn remove_value<Tables: Holds<T>, T: Owned>(edit tables: Tables, record: RecordId) {
-  tables.edit_table((edit table) => { _ = table.values.swap_remove(record) })
+  edit_checked<Tables, T>(edit tables, (edit table) => { _ = table.values.swap_remove(record) })
+}
+
+// Every edit of a table comes through here. The user writes the `Holds` line, and a wrong one would
+// leave links pointing at values that `get` can't find.
+fn edit_checked<Tables: Holds<T>, T: Owned>(edit tables: Tables, change: fn(edit Table<T>)) {
+  expected = tables.table().edit_count + 1
+  var is_called = false
+  tables.edit_table((edit table) => {
+    if is_called {
+      panic("a Holds line's `edit_table` has to call `change` only once")
+    }
+
+    is_called = true
+    table.edit_count += 1
+    change(edit table)
+  })
+
+  if tables.table().edit_count != expected {
+    panic("a Holds line's `edit_table` has to change the table that its `table` returns")
+  }
 }
 
 fn oldest_first<T>(take records: List<RecordId>) -> List<Id<T>> {
