@@ -3,26 +3,51 @@
 
 import ./tables { Catalog, Holds, Id, Link, LinkTo, OnDelete, Plan, Table }
 
+// With two tables, a link can stay in its table or leave it, and an edit could hit the wrong one.
 pub data Task { hours: Int }
-pub data Project { tasks: Table<Task> }
+pub data Person { name: Text }
+pub data Project { tasks: Table<Task>, people: Table<Person> }
 
 Project is Holds<Task> {
   fn table(self) -> read Table<Task> { @tasks }
   fn edit_table(edit self, change: fn(edit Table<Task>)) { change(edit @tasks) }
 }
 
+Project is Holds<Person> {
+  fn table(self) -> read Table<Person> { @people }
+  fn edit_table(edit self, change: fn(edit Table<Person>)) { change(edit @people) }
+}
+
 // There's a case for each public method that edits a catalog.
-pub type Edit =
+pub type Call<From: Owned, To: Owned> =
   | add_link(Text, OnDelete)
-  | require_link(Link<Task, Task>)
-  | insert(Task, List<LinkTo<Task>>)
-  | update(Id<Task>, Int)
-  | set_link(Link<Task, Task>, Id<Task>, Id<Task>)
-  | clear_link(Link<Task, Task>, Id<Task>)
+  | require_link(Link<From, To>)
+  | insert(From, List<LinkTo<From>>)
+  | update(Id<From>, From)
+  | set_link(Link<From, To>, Id<From>, Id<To>)
+  | clear_link(Link<From, To>, Id<From>)
   | apply(Plan)
+
+pub type Edit =
+  | task_to_task(Call<Task, Task>)
+  | task_to_person(Call<Task, Person>)
+  | person_to_task(Call<Person, Task>)
+  | person_to_person(Call<Person, Person>)
 
 // Returns false if the edit is refused.
 fn attempt(edit catalog: Catalog<Project>, change: Edit) -> Bool {
+  match change {
+    :task_to_task(call) => attempt_call(edit catalog, call)
+    :task_to_person(call) => attempt_call(edit catalog, call)
+    :person_to_task(call) => attempt_call(edit catalog, call)
+    :person_to_person(call) => attempt_call(edit catalog, call)
+  }
+}
+
+fn attempt_call<Tables: Holds<From> + Holds<To>, From: Owned + Copy, To: Owned>(
+  edit catalog: Catalog<Tables>,
+  call: Call<From, To>,
+) -> Bool {
   claim if result {
     catalog.graph.revision.count > old catalog.graph.revision.count
   } else {
@@ -38,11 +63,11 @@ fn attempt(edit catalog: Catalog<Project>, change: Edit) -> Bool {
     }
   }
 
-  match change {
-    :add_link(name, on_delete) => { _ = catalog.add_link<Task, Task>(name, on_delete) }
+  match call {
+    :add_link(name, on_delete) => { _ = catalog.add_link<From, To>(name, on_delete) }
     :require_link(link) => catalog.require_link(link)
-    :insert(task, links) => { _ = catalog.insert(task, links) }
-    :update(id, hours) => catalog.update(id, (edit task) => task.hours = hours)
+    :insert(value, links) => { _ = catalog.insert(value, links) }
+    :update(id, value) => catalog.update(id, (edit it) => it = value)
     :set_link(link, referrer, target) => catalog.set_link(link, referrer, target)
     :clear_link(link, referrer) => catalog.clear_link(link, referrer)
     :apply(plan) => catalog.apply(plan)
