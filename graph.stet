@@ -44,6 +44,7 @@ internal type Graph {
   }
   // Each of these is changed only by the methods that are meant to change it.
   claim every method except [insert, remove] { identical(@records, old @records) }
+  claim every method except [add_table] { @table_count() == (old self).table_count() }
   claim every method except [add_link] { @links.size == old @links.size }
   claim every method except [require_link] {
     @links.size >= old @links.size
@@ -53,6 +54,12 @@ internal type Graph {
   // edit, since a user can't see it.
   claim every method except [add_table] {
     identical(self, old self) or (succeeds and @revision.count > old @revision.count)
+  }
+  // Each edit keeps a stamp that it drew itself, which another copy can have only by chance.
+  claim every method except [add_table] {
+    if succeeds {
+      any Random.below(limit) returned stamp { limit == (1 << 63) - 1 and @revision.stamp == stamp }
+    }
   }
 
 // The record was deleted, or its id came from another catalog.
@@ -361,6 +368,8 @@ internal spec fn Graph.holds(self, reference: Reference) -> Bool {
 internal spec fn Graph.holds_as(self, reference: Reference, on_delete: OnDelete) -> Bool {
   @holds(reference) and @links[reference.link.number].on_delete == on_delete
 }
+
+internal spec fn Graph.table_count(self) -> Int { @last_numbers.size }
 
 spec fn Graph.has_in(self, record: RecordId, table: Size) -> Bool {
   record.table == table and @records.has(record)

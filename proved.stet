@@ -1,7 +1,8 @@
 // This file is only here for its proofs, which are about several calls of the public methods. The
 // package's users can't import it.
 
-import ./tables { Catalog, Holds, Id, Link, LinkTo, OnDelete, Plan, Table }
+import ./graph { Graph }
+import ./tables { Catalog, Deletion, Holds, Id, Link, LinkTo, OnDelete, Plan, Table, RecordId }
 
 // With two tables, a link can stay in its table or leave it, and an edit could hit the wrong one.
 pub data Task { hours: Int }
@@ -18,7 +19,7 @@ Project is Holds<Person> {
   fn edit_table(edit self, change: fn(edit Table<Person>)) { change(edit @people) }
 }
 
-// There's a case for each public method that edits a catalog.
+// Each public method that edits a catalog has a case here, or in Edit if it's for no one table.
 pub type Call<From: Owned, To: Owned> =
   | add_link(Text, OnDelete)
   | require_link(Link<From, To>)
@@ -26,28 +27,18 @@ pub type Call<From: Owned, To: Owned> =
   | update(Id<From>, From)
   | set_link(Link<From, To>, Id<From>, Id<To>)
   | clear_link(Link<From, To>, Id<From>)
-  | apply(Plan)
 
 pub type Edit =
   | task_to_task(Call<Task, Task>)
   | task_to_person(Call<Task, Person>)
   | person_to_task(Call<Person, Task>)
   | person_to_person(Call<Person, Person>)
+  | apply(Plan)
 
 // Returns false if the edit is refused.
 fn attempt(edit catalog: Catalog<Project>, change: Edit) -> Bool {
-  match change {
-    :task_to_task(call) => attempt_call(edit catalog, call)
-    :task_to_person(call) => attempt_call(edit catalog, call)
-    :person_to_task(call) => attempt_call(edit catalog, call)
-    :person_to_person(call) => attempt_call(edit catalog, call)
-  }
-}
+  claim if is_in_step(old catalog) { is_in_step(catalog) } by { cases change }
 
-fn attempt_call<Tables: Holds<From> + Holds<To>, From: Owned + Copy, To: Owned>(
-  edit catalog: Catalog<Tables>,
-  call: Call<From, To>,
-) -> Bool {
   claim if result {
     catalog.graph.revision.count > old catalog.graph.revision.count
   } else {
@@ -56,13 +47,23 @@ fn attempt_call<Tables: Holds<From> + Holds<To>, From: Owned + Copy, To: Owned>(
       and identical(catalog.graph.links, old catalog.graph.links)
   }
 
-  // An accepted edit keeps a stamp that it drew itself, so no other copy can have it but by chance.
-  claim if result {
-    any Random.below(limit) returned stamp {
-      limit == (1 << 63) - 1 and catalog.graph.revision.stamp == stamp
-    }
+  match change {
+    :task_to_task(call) => make_call(edit catalog, call)
+    :task_to_person(call) => make_call(edit catalog, call)
+    :person_to_task(call) => make_call(edit catalog, call)
+    :person_to_person(call) => make_call(edit catalog, call)
+    :apply(plan) => apply_plan(edit catalog, plan)
+  } catch _ {
+    return false
   }
 
+  true
+}
+
+fn make_call<Tables: Holds<From> + Holds<To>, From: Owned + Copy, To: Owned>(
+  edit catalog: Catalog<Tables>,
+  call: Call<From, To>,
+) {
   match call {
     :add_link(name, on_delete) => { _ = catalog.add_link<From, To>(name, on_delete) }
     :require_link(link) => catalog.require_link(link)
@@ -70,12 +71,7 @@ fn attempt_call<Tables: Holds<From> + Holds<To>, From: Owned + Copy, To: Owned>(
     :update(id, value) => catalog.update(id, (edit it) => it = value)
     :set_link(link, referrer, target) => catalog.set_link(link, referrer, target)
     :clear_link(link, referrer) => catalog.clear_link(link, referrer)
-    :apply(plan) => catalog.apply(plan)
-  } catch _ {
-    return false
   }
-
-  true
 }
 
 // Makes a plan, attempts some edits, and then applies the plan. Returns whether any edit was
@@ -103,4 +99,93 @@ pub fn plan_then_apply(edit catalog: Catalog<Project>, id: Id<Task>) {
 
   plan = catalog.plan_delete(id) catch _ { return }
   catalog.apply(plan)
+}
+
+pub fn start(tasks_name: Str, people_name: Str) -> Catalog<Project> {
+  claim is_in_step(result)
+
+  Catalog.new(Project { tasks: Table.new(tasks_name), people: Table.new(people_name) })
+}
+
+// Applying a plan removes the values that it lists, and leaves every other as it was.
+pub fn apply_plan(edit catalog: Catalog<Project>, plan: Plan) {
+  claim if is_in_step(old catalog) { is_in_step(catalog) }
+  claim if is_in_step(old catalog) and succeeds {
+    lost_just<Project, Task>(catalog, old catalog, plan)
+      and lost_just<Project, Person>(catalog, old catalog, plan)
+  }
+
+  catalog.apply(plan)
+
+  // The loop in `apply` is generic, so no invariant there can name these tables.
+  prove identical(
+    catalog.tables,
+    without_values(old catalog.tables, old catalog.removers, plan.deleted),
+  )
+}
+
+fn without_values(
+  project: Project,
+  removers: [fn(edit Project, RecordId)],
+  deleted: [Deletion],
+) -> Project {
+  claim if is_enrolled(project, removers) {
+    is_without(result.tasks, project.tasks, deleted)
+      and is_without(result.people, project.people, deleted)
+  }
+
+  var rest = copy project
+  tables.remove_values(edit rest, removers, deleted)
+  rest
+}
+
+// Whether the tables hold a value for just the records in the register. `start` shows that a new
+// catalog does, and `attempt` that every edit keeps it so. The other laws can then assume it.
+spec fn is_in_step(catalog: Catalog<Project>) -> Bool {
+  matches_register(catalog.tables.tasks, catalog.graph)
+    and matches_register(catalog.tables.people, catalog.graph)
+    and catalog.removers.size == catalog.graph.table_count()
+    and is_enrolled(catalog.tables, catalog.removers)
+}
+
+// Whether each number belongs to just one table, and finds that table's remover.
+spec fn is_enrolled(project: Project, removers: [fn(edit Project, RecordId)]) -> Bool {
+  (if project.tasks.number is some(number) {
+    number < removers.size and project.people.number != number
+  })
+    and (if project.people.number is some(number) { number < removers.size })
+    and every number, remover in removers {
+      (project.tasks.number == number and remover == tables.remover_of<Project, Task>())
+        or (project.people.number == number and remover == tables.remover_of<Project, Person>())
+    }
+}
+
+spec fn matches_register<T: Owned>(table: Table<T>, graph: Graph) -> Bool {
+  every record: RecordId {
+    table.values.has(record) == (table.number == record.table and graph.records.has(record))
+  }
+}
+
+spec fn lost_just<Tables: Holds<T>, T: Owned>(
+  catalog: Catalog<Tables>,
+  before: Catalog<Tables>,
+  plan: Plan,
+) -> Bool {
+  every id: Id<T> {
+    if (any it in plan.deleted { it.record == id.record }) {
+      not catalog.has(id) and catalog.get(id) is none
+    } else {
+      identical(catalog.get(id), before.get(id))
+    }
+  }
+}
+
+spec fn is_without<T: Owned>(table: Table<T>, before: Table<T>, deleted: [Deletion]) -> Bool {
+  table.number == before.number and every record: RecordId {
+    if before.number == record.table and (any it in deleted { it.record == record }) {
+      not table.values.has(record)
+    } else {
+      identical(table.values.get(record), before.values.get(record))
+    }
+  }
 }

@@ -40,8 +40,8 @@ pub fn Link.to(self, target: Id<To>) -> LinkTo<From> {
 pub type Table<T: Owned> {
   name: Text,
   // The catalog numbers a table when it first needs it.
-  number: Size? = none,
-  values: Map<RecordId, T> = Map(),
+  internal readonly number: Size? = none,
+  internal readonly values: Map<RecordId, T> = Map(),
   // Shows whether an edit through a `Holds` line arrived here.
   edit_count: Int = 0,
 }
@@ -59,11 +59,11 @@ pub trait Holds<T: Owned>: Owned {
 
 // Owns a set of tables, and the links between them. A call that fails changes nothing.
 pub type Catalog<Tables: Owned> {
-  tables: Tables,
+  internal readonly tables: Tables,
   internal readonly graph: Graph,
   // For each table, a function that removes a value from it. A plan doesn't know its records'
   // types.
-  removers: List<fn(edit Tables, RecordId)> = [],
+  internal readonly removers: List<fn(edit Tables, RecordId)> = [],
 }
 
 pub fn Catalog.new(take tables: Tables) -> Catalog<Tables> { Catalog { tables, graph: Graph() } }
@@ -146,7 +146,7 @@ pub fn Catalog.plan_delete_all(self, records: [RecordId]) -> Plan fails Missing 
 // Does all that the plan lists, or fails if the catalog has been edited since the plan was made.
 pub fn Catalog.apply(edit self, plan: Plan) fails Stale uses Random {
   deletion.apply(edit @graph, plan)
-  for Deletion { record, .. } in plan.deleted { @removers[record.table](edit @tables, record) }
+  remove_values(edit @tables, @removers, plan.deleted)
 }
 
 pub fn Catalog.get<Tables: Holds<T>, T: Owned>(self, id: Id<T>) -> read T? {
@@ -202,8 +202,21 @@ fn Catalog.enroll<Tables: Holds<T>, T: Owned>(edit self) -> Size {
   if @table<T>().number is some(number) { return number }
   number = @graph.add_table(@tables.table().name)
   edit_checked<Tables, T>(edit @tables, (edit table) => table.number = number)
-  @removers.push(remove_value<Tables, T>(_, _))
+  @removers.push(remover_of<Tables, T>())
   number
+}
+
+internal fn remove_values<Tables: Owned>(
+  edit tables: Tables,
+  removers: [fn(edit Tables, RecordId)],
+  deleted: [Deletion],
+) {
+  for it in deleted { removers[it.record.table](edit tables, it.record) }
+}
+
+// It has a name so that proved.stet can say which remover goes with which table.
+internal fn remover_of<Tables: Holds<T>, T: Owned>() -> fn(edit Tables, RecordId) {
+  remove_value<Tables, T>(_, _)
 }
 
 fn remove_value<Tables: Holds<T>, T: Owned>(edit tables: Tables, record: RecordId) {
