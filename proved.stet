@@ -38,6 +38,11 @@ pub type Edit =
 // Returns false if the edit is refused.
 fn attempt(edit catalog: Catalog<Project>, change: Edit) -> Bool {
   claim if is_in_step(old catalog) { is_in_step(catalog) } by { cases change }
+  claim if is_in_step(old catalog) { keeps_numbers(catalog.tables, old catalog.tables) } by {
+    cases change
+  }
+
+  claim keeps_links(catalog.graph, old catalog.graph) by { cases change }
 
   claim if result {
     catalog.graph.revision.count > old catalog.graph.revision.count
@@ -64,6 +69,8 @@ fn make_call<Tables: Holds<From> + Holds<To>, From: Owned + Copy, To: Owned>(
   edit catalog: Catalog<Tables>,
   call: Call<From, To>,
 ) {
+  claim keeps_links(catalog.graph, old catalog.graph)
+
   match call {
     :add_link(name, on_delete) => { _ = catalog.add_link<From, To>(name, on_delete) }
     :require_link(link) => catalog.require_link(link)
@@ -107,9 +114,41 @@ pub fn start(tasks_name: Str, people_name: Str) -> Catalog<Project> {
   Catalog.new(Project { tasks: Table.new(tasks_name), people: Table.new(people_name) })
 }
 
+// No link points at a missing record, as a user sees it. `add_link` claims that the catalog
+// declares the link that it returns, and `attempt` that it goes on doing so.
+pub proof fn links_find_values(catalog: Catalog<Project>) {
+  require is_in_step(catalog)
+  claim finds_values<Project, Task, Task>(catalog), finds_values<Project, Task, Person>(catalog)
+  claim finds_values<Project, Person, Task>(catalog), finds_values<Project, Person, Person>(catalog)
+}
+
+// The same from start to finish, which shows that those laws fit together.
+pub fn follow_after_any_edits(earlier: [Edit], later: [Edit], task: Id<Task>) -> Bool {
+  claim result
+
+  var catalog = start("tasks", "people")
+  for change in earlier {
+    invariant is_in_step(catalog)
+
+    _ = attempt(edit catalog, change)
+  }
+
+  done_by = catalog.add_link<Task, Person>("done by", :cascade)
+  for change in later {
+    invariant is_in_step(catalog) and catalog.declares(done_by)
+
+    _ = attempt(edit catalog, change)
+  }
+
+  person = catalog.target(done_by, task) else return true
+  catalog.has(person) and catalog.get(person) is not none
+}
+
 // Applying a plan removes the values that it lists, and leaves every other as it was.
 pub fn apply_plan(edit catalog: Catalog<Project>, plan: Plan) {
   claim if is_in_step(old catalog) { is_in_step(catalog) }
+  claim if is_in_step(old catalog) { keeps_numbers(catalog.tables, old catalog.tables) }
+  claim keeps_links(catalog.graph, old catalog.graph)
   claim if is_in_step(old catalog) and succeeds {
     lost_just<Project, Task>(catalog, old catalog, plan)
       and lost_just<Project, Person>(catalog, old catalog, plan)
@@ -163,6 +202,33 @@ spec fn is_enrolled(project: Project, removers: [fn(edit Project, RecordId)]) ->
 spec fn matches_register<T: Owned>(table: Table<T>, graph: Graph) -> Bool {
   every record: RecordId {
     table.values.has(record) == (table.number == record.table and graph.records.has(record))
+  }
+}
+
+spec fn keeps_numbers(project: Project, before: Project) -> Bool {
+  (before.tasks.number is none or project.tasks.number == before.tasks.number)
+    and (before.people.number is none or project.people.number == before.people.number)
+}
+
+spec fn keeps_links(graph: Graph, before: Graph) -> Bool {
+  graph.links.size >= before.links.size and every number, link in before.links {
+    graph.links[number].from_table == link.from_table
+      and graph.links[number].to_table == link.to_table
+  }
+}
+
+spec fn finds_values<Tables: Holds<From> + Holds<To>, From: Owned, To: Owned>(
+  catalog: Catalog<Tables>,
+) -> Bool {
+  every link: Link<From, To> {
+    every referrer: Id<From> {
+      if catalog.declares(link) and catalog.target(link, referrer) is some(target) {
+        catalog.has(target)
+          and catalog.get(target) is not none
+          and catalog.has(referrer)
+          and catalog.get(referrer) is not none
+      }
+    }
   }
 }
 

@@ -75,6 +75,8 @@ pub fn Catalog.add_link<Tables: Holds<From> + Holds<To>, From: Owned, To: Owned>
   name: Str,
   on_delete: OnDelete,
 ) -> Link<From, To> uses Random {
+  claim @declares(result) and @graph.links[result.id.number].on_delete == on_delete
+
   from_table = @enroll<From>()
   to_table = @enroll<To>()
   Link { id: @graph.add_link(name, from_table, to_table, on_delete) }
@@ -188,7 +190,19 @@ pub fn Catalog.referrers<Tables: Owned, From, To>(
   link: Link<From, To>,
   target: Id<To>,
 ) -> List<Id<From>> {
+  claim every referrer: Id<From> { result.has(referrer) == (@target(link, referrer) == target) }
+
   oldest_first<From>(@relation(link.id).referrers_of(target.record))
+}
+
+// Whether the link is one of this catalog's, between the tables of those types.
+internal spec fn Catalog.declares<Tables: Holds<From> + Holds<To>, From: Owned, To: Owned>(
+  self,
+  link: Link<From, To>,
+) -> Bool {
+  link.id.number < @graph.links.size
+    and @table<From>().number == @graph.links[link.id.number].from_table
+    and @table<To>().number == @graph.links[link.id.number].to_table
 }
 
 fn Catalog.relation(self, link: LinkId) -> read Relation {
@@ -244,6 +258,8 @@ fn edit_checked<Tables: Holds<T>, T: Owned>(edit tables: Tables, change: fn(edit
 }
 
 fn oldest_first<T>(take records: List<RecordId>) -> List<Id<T>> {
+  claim every id: Id<T> { result.has(id) == records.has(id.record) }
+
   var sorted = take records
   sorted.sort_by_int(record => record.number)
   sorted.map(record => Id<T> { record })
