@@ -164,7 +164,9 @@ internal fn Graph.insert(edit self, table: Size, pointers: [Pointer]) -> RecordI
   require pointers.all(pointer => @starts_at(pointer.link, table))
   claim succeeds == (old self).allows(table, pointers)
   claim if succeeds {
-    @has_in(result, table) and not was_issued(old @last_numbers, result)
+    @has_in(result, table)
+      and not (old @records).has(result)
+      and not was_issued(old @last_numbers, result)
   }
 
   claim if succeeds {
@@ -377,7 +379,7 @@ spec fn Graph.has_in(self, record: RecordId, table: Size) -> Bool {
 
 // Whether a new record may have these links. Each target has to exist, no link may be given twice,
 // and no required one may be left out.
-spec fn Graph.allows(self, table: Size, pointers: [Pointer]) -> Bool {
+internal spec fn Graph.allows(self, table: Size, pointers: [Pointer]) -> Bool {
   (every it in pointers {
     it.link.number < @links.size and @has_in(it.target, @links[it.link.number].to_table)
   })

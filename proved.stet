@@ -1,8 +1,10 @@
 // This file is only here for its proofs, which are about several calls of the public methods. The
 // package's users can't import it.
 
-import ./graph { Graph }
-import ./tables { Catalog, Deletion, Holds, Id, Link, LinkTo, OnDelete, Plan, Table, RecordId }
+import ./graph { Graph, Pointer }
+import ./tables {
+  Catalog, Deletion, Holds, Id, Link, LinkTo, OnDelete, Plan, RecordId, Reference, Table,
+}
 
 // With two tables, a link can stay in its table or leave it, and an edit could hit the wrong one.
 pub data Task { hours: Int }
@@ -47,9 +49,7 @@ fn attempt(edit catalog: Catalog<Project>, change: Edit) -> Bool {
   claim if result {
     catalog.graph.revision.count > old catalog.graph.revision.count
   } else {
-    catalog.graph.revision == old catalog.graph.revision
-      and identical(catalog.graph.records, old catalog.graph.records)
-      and identical(catalog.graph.links, old catalog.graph.links)
+    is_unedited(catalog.graph, old catalog.graph)
   }
 
   match change {
@@ -70,6 +70,11 @@ fn make_call<Tables: Holds<From> + Holds<To>, From: Owned + Copy, To: Owned>(
   call: Call<From, To>,
 ) {
   claim keeps_links(catalog.graph, old catalog.graph)
+  claim if succeeds {
+    catalog.graph.revision.count > old catalog.graph.revision.count
+  } else {
+    is_unedited(catalog.graph, old catalog.graph)
+  }
 
   match call {
     :add_link(name, on_delete) => { _ = catalog.add_link<From, To>(name, on_delete) }
@@ -144,6 +149,65 @@ pub fn follow_after_any_edits(earlier: [Edit], later: [Edit], task: Id<Task>) ->
   catalog.has(person) and catalog.get(person) is not none
 }
 
+// So the register's claims, which are about `holds`, say what a user finds by `target`.
+pub proof fn target_reads_register(
+  catalog: Catalog<Project>,
+  link: Link<Task, Person>,
+  task: Id<Task>,
+  person: Id<Person>,
+) {
+  require catalog.declares(link)
+  claim (catalog.target(link, task) == person) == catalog.graph.holds(Reference {
+    referrer: task.record,
+    link: link.id,
+    target: person.record,
+  })
+}
+
+// A valid insert is accepted, and stores its value with just the links that it was given.
+pub fn insert_task(edit catalog: Catalog<Project>, task: Task, links: [LinkTo<Task>]) -> Id<Task> {
+  spec pointers = links.map(link => link.pointer)
+
+  claim catalog.tables.tasks.number is some(number)
+    and succeeds == (old catalog.graph).allows(number, pointers)
+  claim if succeeds { catalog.get(result) == task }
+  claim if succeeds {
+    every it: Pointer {
+      pointers.has(it) == catalog.graph.holds(Reference {
+        referrer: result.record,
+        link: it.link,
+        target: it.target,
+      })
+    }
+  }
+
+  catalog.insert(task, links)
+}
+
+// An insert or an update changes no value but its own, and other calls change none.
+pub fn call_on_task(edit catalog: Catalog<Project>, call: Call<Task, Person>) {
+  proved require is_in_step(catalog)
+  claim every id: Id<Person> { identical(catalog.get(id), (old catalog).get(id)) } by { cases call }
+  claim every id: Id<Task> {
+    if succeeds and call is :update(updated, task) and id == updated {
+      catalog.get(id) == task
+    } else if succeeds and call is :insert(_, _) and not (old catalog).has(id) {
+      true
+    } else {
+      identical(catalog.get(id), (old catalog).get(id))
+    }
+  } by {
+    cases call
+  }
+
+  claim catalog.count<Task>()
+      == (old catalog).count<Task>() + Int(succeeds and call is :insert(_, _)) by {
+    cases call
+  }
+
+  make_call(edit catalog, call)
+}
+
 // Applying a plan removes the values that it lists, and leaves every other as it was.
 pub fn apply_plan(edit catalog: Catalog<Project>, plan: Plan) {
   claim if is_in_step(old catalog) { is_in_step(catalog) }
@@ -153,6 +217,8 @@ pub fn apply_plan(edit catalog: Catalog<Project>, plan: Plan) {
     lost_just<Project, Task>(catalog, old catalog, plan)
       and lost_just<Project, Person>(catalog, old catalog, plan)
   }
+
+  claim if fails { identical(catalog, old catalog) }
 
   catalog.apply(plan)
 
@@ -203,6 +269,12 @@ spec fn matches_register<T: Owned>(table: Table<T>, graph: Graph) -> Bool {
   every record: RecordId {
     table.values.has(record) == (table.number == record.table and graph.records.has(record))
   }
+}
+
+spec fn is_unedited(graph: Graph, before: Graph) -> Bool {
+  graph.revision == before.revision
+    and identical(graph.records, before.records)
+    and identical(graph.links, before.links)
 }
 
 spec fn keeps_numbers(project: Project, before: Project) -> Bool {

@@ -29,9 +29,11 @@ pub type Id<T> { pub readonly record: RecordId }
 pub type Link<From, To> { pub readonly id: LinkId }
 
 // A link and its target, for a record of type From that's about to be inserted.
-pub type LinkTo<From> { pointer: Pointer }
+pub type LinkTo<From> { internal readonly pointer: Pointer }
 
 pub fn Link.to(self, target: Id<To>) -> LinkTo<From> {
+  claim result.pointer.link == @id and result.pointer.target == target.record
+
   LinkTo { pointer: Pointer { link: @id, target: target.record } }
 }
 
