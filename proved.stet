@@ -39,7 +39,26 @@ pub type Edit =
 
 // Returns false if the edit is refused.
 fn attempt(edit catalog: Catalog<Project>, change: Edit) -> Bool {
-  claim if is_in_step(old catalog) { is_in_step(catalog) } by { cases change }
+  claim if is_in_step(old catalog) { is_in_step(catalog) } by {
+    // One call at a time. Searching all of them at once takes minutes.
+    cases change
+    if change is :task_to_task(call) {
+      prove if is_in_step(old catalog) { is_in_step(catalog) } by { cases call }
+    }
+
+    if change is :task_to_person(call) {
+      prove if is_in_step(old catalog) { is_in_step(catalog) } by { cases call }
+    }
+
+    if change is :person_to_task(call) {
+      prove if is_in_step(old catalog) { is_in_step(catalog) } by { cases call }
+    }
+
+    if change is :person_to_person(call) {
+      prove if is_in_step(old catalog) { is_in_step(catalog) } by { cases call }
+    }
+  }
+
   claim if is_in_step(old catalog) { keeps_numbers(catalog.tables, old catalog.tables) } by {
     cases change
   }
