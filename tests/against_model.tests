@@ -1,5 +1,6 @@
 // Takes the same steps in a catalog and in the model, and compares all that a user can see.
 
+import clock { FakeRandom }
 import random { Rng }
 import tables {
   Blocked, Catalog, Holds, Id, Link, LinkTo, Missing, OnDelete, Plan, RecordId, Reference, Stale,
@@ -33,13 +34,24 @@ type Side<T> {
   to_invoices: List<Link<T, Invoice>> = [],
 }
 
-type Pending { plan: Plan, roots: List<RecordId>, is_stale: Bool = false }
+type Pending { plan: Plan, roots: List<RecordId>, state: Int }
 
 type Both<Tables: Owned> {
   shop: Catalog<Tables>,
   rng: Rng,
   model: Model = Model {},
   pending: Pending? = none,
+  // Each accepted edit leads to a new state. Putting back a copy doesn't rewind the count.
+  state: Int = 0,
+  edit_count: Int = 0,
+}
+
+type Saved {
+  shop: Catalog<Shop>,
+  model: Model,
+  state: Int,
+  orders: Side<Order>,
+  invoices: Side<Invoice>,
 }
 
 // The catalog has to accept an edit exactly if the model allows it.
@@ -47,7 +59,8 @@ fn Both.settle(edit self, is_accepted: Bool, is_allowed: Bool, take next: Model)
   expect is_accepted == (is_allowed and next.is_valid())
   if not is_accepted { return }
   @model = next
-  if edit @pending is some(pending) { pending.is_stale = true }
+  @edit_count += 1
+  @state = @edit_count
 }
 
 fn is_accepted<E>(call: fn() fails E) -> Bool {
@@ -202,7 +215,7 @@ fn Both.plan(edit self, roots: [RecordId]) {
     expect cause.referrer == deletion.record and doomed[cause.target] + 1 == doomed[cause.referrer]
   }
 
-  @pending = Pending { plan, roots }
+  @pending = Pending { plan, roots, state: @state }
 }
 
 fn check_chain(model: Model, roots: [RecordId], chain: [Reference]) {
@@ -223,7 +236,7 @@ fn Both.apply(edit self) {
   pending = copy @pending else return
   var next = copy @model
   next.delete(pending.roots)
-  @settle(is_accepted(() => @shop.apply(pending.plan)), not pending.is_stale, next)
+  @settle(is_accepted(() => @shop.apply(pending.plan)), pending.state == @state, next)
 }
 
 fn Both.compare<Tables: Holds<T>, T: Priced>(
@@ -254,24 +267,49 @@ fn Both.compare_link<Tables: Owned, From, To>(
   expect is_same_set(forward, expected) and is_same_set(backward, expected)
 }
 
+fn take_step(edit both: Both<Shop>, edit orders: Side<Order>, edit invoices: Side<Invoice>) {
+  order_ids = copy orders.ids
+  invoice_ids = copy invoices.ids
+  match both.rng.below(10) {
+    0..=3 => both.edit_table(edit orders, order_ids, invoice_ids)
+    4..=7 => both.edit_table(edit invoices, order_ids, invoice_ids)
+    8 => both.apply()
+    else => {
+      roots = [both.pick(order_ids)?.record, both.pick(invoice_ids)?.record]
+      both.plan(roots.filter_map(root => if both.rng.chance(0.7) { root } else { none }))
+      if both.rng.chance(0.7) { both.apply() }
+    }
+  }
+
+  both.compare(orders, orders.ids, invoices.ids)
+  both.compare(invoices, orders.ids, invoices.ids)
+}
+
 test "a catalog agrees with the model over a long run of edits and deletions" (seed: u64) {
   var both = Both { shop: empty_shop(), rng: random.new(seed) }
   var orders = Side<Order> {}, invoices = Side<Invoice> {}
-  for _ in 0..120 {
-    order_ids = copy orders.ids
-    invoice_ids = copy invoices.ids
-    match both.rng.below(10) {
-      0..=3 => both.edit_table(edit orders, order_ids, invoice_ids)
-      4..=7 => both.edit_table(edit invoices, order_ids, invoice_ids)
-      8 => both.apply()
-      else => {
-        roots = [both.pick(order_ids)?.record, both.pick(invoice_ids)?.record]
-        both.plan(roots.filter_map(root => if both.rng.chance(0.7) { root } else { none }))
-        if both.rng.chance(0.7) { both.apply() }
-      }
-    }
+  for _ in 0..120 { take_step(edit both, edit orders, edit invoices) }
+}
 
-    both.compare(orders, orders.ids, invoices.ids)
-    both.compare(invoices, orders.ids, invoices.ids)
+// Generated answers from Random are mostly 0, and no catalog can tell two copies apart by those.
+test "a catalog agrees with the model when its edits keep being undone" (seed: u64)
+    with Random = FakeRandom.new() {
+  var both = Both { shop: empty_shop(), rng: random.new(seed) }
+  var orders = Side<Order> {}, invoices = Side<Invoice> {}
+  for _ in 0..20 {
+    saved = Saved { shop: both.shop, model: both.model, state: both.state, orders, invoices }
+
+    // As many steps on each side of the undo often make as many edits.
+    step_count = both.rng.below(4)
+    for _ in 0..step_count { take_step(edit both, edit orders, edit invoices) }
+    if both.pick(orders.ids) is some(order) { both.plan([order.record]) }
+
+    both.shop = saved.shop
+    both.model = saved.model
+    both.state = saved.state
+    orders = saved.orders
+    invoices = saved.invoices
+    for _ in 0..step_count { take_step(edit both, edit orders, edit invoices) }
+    both.apply()
   }
 }
