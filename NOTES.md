@@ -5,6 +5,7 @@
 - **What does "committed" cover?** Here each call commits by itself, whole or not at all. There are no transactions of several calls, so a circle of links is closed by setting its last link after the records exist.
 - **Which later edits make a plan stale?** Here all of them do, even one to a record that the plan doesn't touch.
 - **May the package use `Random`?** Putting back a copy rewinds any counter, and records of the user's own types can't be compared. So each edit draws a 63-bit stamp, which is how a plan knows that its history was undone. The price is that users grant `Random`, and can't edit a catalog in code that says `uses nothing`. The other way is to forbid copies and offer `save` and `restore` methods, which would break every program that copies a catalog.
+- **Should an id outlive an undo?** Here it doesn't. Insert Bob, put back an earlier copy and insert Eve, and she gets the id that Bob had. Plans notice that, but a kept `Id` doesn't.
 
 ## Rules that must always hold
 1. No link ever points at a missing record.

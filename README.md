@@ -80,18 +80,35 @@ A `Plan` has the lists `deleted` and `cleared`. A `Blocked` has the `blocker()`,
 
 A deletion takes time in proportion to the references that it reaches, plus its records times the number of declared links. It doesn't depend on the size of the tables. Building a million linked records and deleting them all takes about a second, and up to 500 MB.
 
+## Undoing
+To undo edits, keep `saved = copy shop`, and put it back with `shop = saved`. A plan that was made after any of the undone edits is then stale. Drop the ids and links that those edits returned, since later edits give the same ones out again.
+
+A test that has parameters gets generated answers from `Random`, which often repeat. If it puts copies back, give it `with Random = FakeRandom.new()`.
+
 ## What's proved
-These are about the catalog's register of records and links, for calls that return.
+All of these are for calls that return.
+
+**Of every catalog's register of records and links:**
 - No link points at a missing record, and no record lacks a required link.
+- An insert is accepted exactly when its targets exist, no link is given twice and no required link is left out. The new record has just the links that it was given.
+- A link can be required exactly when its rule isn't `:clear` and every record has it. Setting or clearing a link is accepted exactly when its records exist and no required link would be lost, and changes no other link.
 - A plan deletes the records that were asked for and all that cascade from them, and nothing else. Planning always ends, whatever circles there are.
 - A deletion is refused exactly when a record that was asked for is missing, or one that would survive has a blocking link to one that wouldn't. A `Blocked` has a real chain, from a record that was asked for to such a survivor.
-- Applying a plan removes just the records and links that it lists, along with those records' own links. A survivor only loses links whose rule is `:clear`.
-- A plan is rejected if any edit has been accepted since it was made, and is accepted if it's applied at once. A refused edit changes no record or link. (proved.stet shows these on a catalog of one table.)
-- A new record never gets the id of a deleted one.
+- Applying a plan removes just the records and links that it lists, along with those records' own links. A survivor only loses links whose rule is `:clear`. No other edit removes a record.
+- Each edit draws a random 63-bit stamp, and a plan is rejected unless the catalog has the stamp and the count of edits that it was made at. So a copy that was edited differently can accept it only if two draws were equal, and even then it does just what it lists. `Random` is trusted not to repeat.
+- A new record never gets the id of a deleted one, unless a copy from before that one was inserted has been put back.
+
+**Of the public methods,** on a catalog of two tables, in proved.stet. Your tables run the same generic code, but these aren't proved again for them.
+- After any edits, the tables hold a value for just the records in the register.
+- `get` and `has` find every record that `target` or `referrers` returns, for any link that the catalog declared.
+- `apply` removes the values that its plan lists, and leaves every other as it was.
+- A valid `insert` is accepted, and stores its value with just the links that it was given. An `insert` or an `update` changes no other value, and an edit of links changes none. (These are proved for calls on the first table.)
+- A plan is rejected if an edit has been accepted since it was made and not undone, and is accepted if it's applied at once. A refused edit changes no record or link of the register.
 
 ## What's only tested
-- That the typed tables hold a value for just the records in the register, and that the typed methods pass on the right ids, rules and links. Long random runs are compared with a plain model.
+- That the other typed methods pass on the right ids and links, and what `ids` and `id_of` return. Long random runs are compared with a plain model, and some of them put copies back.
 - That a plan lists each cleared link once and the nearest records first, and that a refusal's chain is a shortest one.
+- That `ids` and `referrers` list the oldest record first.
 - The wording of previews and failures.
 - How long a deletion takes. test/large.stet deletes a million records as a tree, as a circle and one by one.
 
