@@ -206,7 +206,7 @@ pub fn insert_task(edit catalog: Catalog<Project>, task: Task, links: [LinkTo<Ta
 // An insert or an update changes no value but its own, and other calls change none.
 pub fn call_on_task(edit catalog: Catalog<Project>, call: Call<Task, Person>) {
   proved require is_in_step(catalog)
-  claim every id: Id<Person> { identical(catalog.get(id), (old catalog).get(id)) } by { cases call }
+  claim every id: Id<Person> { identical(catalog.get(id), (old catalog).get(id)) }
   claim every id: Id<Task> {
     if succeeds and call is :update(updated, task) and id == updated {
       catalog.get(id) == task
@@ -215,14 +215,10 @@ pub fn call_on_task(edit catalog: Catalog<Project>, call: Call<Task, Person>) {
     } else {
       identical(catalog.get(id), (old catalog).get(id))
     }
-  } by {
-    cases call
   }
 
   claim catalog.count<Task>()
-      == (old catalog).count<Task>() + Int(succeeds and call is :insert(_, _)) by {
-    cases call
-  }
+    == (old catalog).count<Task>() + Int(succeeds and call is :insert(_, _))
 
   make_call(edit catalog, call)
 }
