@@ -39,26 +39,7 @@ pub type Edit =
 
 // Returns false if the edit is refused.
 fn attempt(edit catalog: Catalog<Project>, change: Edit) -> Bool {
-  claim if is_in_step(old catalog) { is_in_step(catalog) } by {
-    // One call at a time. Searching all of them at once takes minutes.
-    cases change
-    if change is :task_to_task(call) {
-      prove if is_in_step(old catalog) { is_in_step(catalog) } by { cases call }
-    }
-
-    if change is :task_to_person(call) {
-      prove if is_in_step(old catalog) { is_in_step(catalog) } by { cases call }
-    }
-
-    if change is :person_to_task(call) {
-      prove if is_in_step(old catalog) { is_in_step(catalog) } by { cases call }
-    }
-
-    if change is :person_to_person(call) {
-      prove if is_in_step(old catalog) { is_in_step(catalog) } by { cases call }
-    }
-  }
-
+  claim if is_in_step(old catalog) { is_in_step(catalog) }
   claim if is_in_step(old catalog) { keeps_numbers(catalog.tables, old catalog.tables) } by {
     cases change
   }
@@ -84,10 +65,21 @@ fn attempt(edit catalog: Catalog<Project>, change: Edit) -> Bool {
   true
 }
 
-fn make_call<Tables: Holds<From> + Holds<To>, From: Owned + Copy, To: Owned>(
+// Lets `make_call` claim this of a Project. Left to `attempt`, all the calls would be searched at
+// once, which takes minutes.
+trait Checked: Owned {
+  spec in_step(catalog: Catalog<Self>) -> Bool
+}
+
+Project is Checked {
+  spec fn in_step(catalog: Catalog<Project>) -> Bool { is_in_step(catalog) }
+}
+
+fn make_call<Tables: Checked + Holds<From> + Holds<To>, From: Owned + Copy, To: Owned>(
   edit catalog: Catalog<Tables>,
   call: Call<From, To>,
 ) {
+  claim if Tables.in_step(old catalog) { Tables.in_step(catalog) }
   claim keeps_links(catalog.graph, old catalog.graph)
   claim if succeeds {
     catalog.graph.revision.count > old catalog.graph.revision.count
