@@ -40,11 +40,9 @@ pub type Edit =
 // Returns false if the edit is refused.
 fn attempt(edit catalog: Catalog<Project>, change: Edit) -> Bool {
   claim if is_in_step(old catalog) { is_in_step(catalog) }
-  claim if is_in_step(old catalog) { keeps_numbers(catalog.tables, old catalog.tables) } by {
-    cases change
-  }
+  claim if is_in_step(old catalog) { keeps_numbers(catalog.tables, old catalog.tables) }
 
-  claim keeps_links(catalog.graph, old catalog.graph) by { cases change }
+  claim keeps_links(catalog.graph, old catalog.graph)
 
   claim if result {
     catalog.graph.revision.count > old catalog.graph.revision.count
