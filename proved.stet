@@ -193,6 +193,14 @@ pub fn insert_task(edit catalog: Catalog<Project>, task: Task, links: [LinkTo<Ta
   catalog.insert(task, links)
 }
 
+// Inserts a record in each of any two catalogs, which may be copies of one, and returns whether
+// they got the same id. That takes two equal draws from Random.
+pub fn insert_in_both(edit one: Catalog<Project>, edit other: Catalog<Project>) -> Bool {
+  claim if succeeds and result { one.graph.revision.stamp == other.graph.revision.stamp }
+
+  one.insert(Task { hours: 1 }).record == other.insert(Person { name: "Eve" }).record
+}
+
 // An insert or an update changes no value but its own, and other calls change none.
 pub fn call_on_task(edit catalog: Catalog<Project>, call: Call<Task, Person>) {
   proved require is_in_step(catalog)

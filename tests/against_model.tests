@@ -27,7 +27,8 @@ Invoice is Priced {
   fn price(self) -> Int { @cents }
 }
 
-// Every id that one table has given out, even if it's now deleted, and the links that start there.
+// Every id that one table has given out, even if it's now deleted or undone, and the links that
+// start there.
 type Side<T> {
   ids: List<Id<T>> = [],
   to_orders: List<Link<T, Order>> = [],
@@ -53,6 +54,9 @@ type Saved {
   orders: Side<Order>,
   invoices: Side<Invoice>,
 }
+
+// Goes back to the saved links. The ids are kept, as a user's would be.
+fn Side.put_back(edit self, saved: Side<T>) { self = Side { ..saved, ids: @ids } }
 
 // The catalog has to accept an edit exactly if the model allows it.
 fn Both.settle(edit self, is_accepted: Bool, is_allowed: Bool, take next: Model) {
@@ -307,9 +311,22 @@ test "a catalog agrees with the model when its edits keep being undone" (seed: u
     both.shop = saved.shop
     both.model = saved.model
     both.state = saved.state
-    orders = saved.orders
-    invoices = saved.invoices
+    orders.put_back(saved.orders)
+    invoices.put_back(saved.invoices)
     for _ in 0..step_count { take_step(edit both, edit orders, edit invoices) }
     both.apply()
+  }
+}
+
+test "a catalog agrees with the model when it's also given what other catalogs returned" (seed: u64)
+    with Random = FakeRandom.new() {
+  var both = Both { shop: empty_shop(), rng: random.new(seed) }
+  var orders = Side<Order> {}, invoices = Side<Invoice> {}
+  for _ in 0..3 {
+    for _ in 0..40 { take_step(edit both, edit orders, edit invoices) }
+
+    both = Both { shop: empty_shop(), rng: both.rng }
+    orders.put_back(Side {})
+    invoices.put_back(Side {})
   }
 }
