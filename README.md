@@ -1,7 +1,7 @@
 # tables
 Typed in-memory tables joined by declared links, with the reference checks that a database would give you. Deleting a record cascades, clears links or is refused, and you can preview the whole effect first. Links may form circles.
 
-Add it to a Stet project with `stet add PATH/TO/THIS/FOLDER shop/tables`, where `shop` is any scope you like. Below its entry in your package.stet, write `may use Random`. Each edit draws a number, so that a plan can tell two copies of a catalog apart.
+Add it to a Stet project with `stet add PATH/TO/THIS/FOLDER shop/tables`, where `shop` is any scope you like. Below its entry in your package.stet, write `may use Random`. Each edit draws a number, so that plans and ids can tell two copies of a catalog apart.
 
 ```stet
 import shop/tables { Blocked, Catalog, Holds, Table }
@@ -78,12 +78,12 @@ The catalog keeps each link beside its record. An `Id` in one of your own fields
 
 A `Plan` has the lists `deleted` and `cleared`. A `Blocked` has the `blocker()`, and the `chain` of references that leads to it. Both print as text, as the other failures do.
 
-A deletion takes time in proportion to the references that it reaches, plus its records times the number of declared links. It doesn't depend on the size of the tables. Building a million linked records and deleting them all takes about a second, and up to 500 MB.
+A deletion takes time in proportion to the references that it reaches, plus its records times the number of declared links. It doesn't depend on the size of the tables. Building a million linked records and deleting them all takes one or two seconds, and up to 500 MB.
 
 ## Undoing
-To undo edits, keep `saved = copy shop`, and put it back with `shop = saved`. A plan that was made after any of the undone edits is then stale. Drop the ids and links that those edits returned, since later edits give the same ones out again.
+To undo edits, keep `saved = copy shop`, and put it back with `shop = saved`. A plan that was made after any of the undone edits is then stale. An id that one of them returned is missing, like a deleted record's. Drop the links that they returned, since later edits give the same ones out again.
 
-A test that has parameters gets generated answers from `Random`, which often repeat. If it puts copies back, give it `with Random = FakeRandom.new()`.
+A test that has parameters gets generated answers from `Random`, which often repeat. If it puts copies back or has several catalogs, give it `with Random = FakeRandom.new()`.
 
 ## What's proved
 All of these are for calls that return.
@@ -96,17 +96,18 @@ All of these are for calls that return.
 - A deletion is refused exactly when a record that was asked for is missing, or one that would survive has a blocking link to one that wouldn't. A `Blocked` has a real chain, from a record that was asked for to such a survivor.
 - Applying a plan removes just the records and links that it lists, along with those records' own links. A survivor only loses links whose rule is `:clear`. No other edit removes a record.
 - Each edit draws a random 63-bit stamp, and a plan is rejected unless the catalog has the stamp and the count of edits that it was made at. So a copy that was edited differently can accept it only if two draws were equal, and even then it does just what it lists. `Random` is trusted not to repeat.
-- A new record never gets the id of a deleted one, unless a copy from before that one was inserted has been put back.
+- A new record never gets the id of one that its catalog has deleted.
 
 **Of the public methods,** on a catalog of two tables, in proved.stet. Your tables run the same generic code, but these aren't proved again for them.
 - After any edits, the tables hold a value for just the records in the register.
 - `get` and `has` find every record that `target` or `referrers` returns, for any link that the catalog declared.
 - `apply` removes the values that its plan lists, and leaves every other as it was.
 - A valid `insert` is accepted, and stores its value with just the links that it was given. An `insert` or an `update` changes no other value, and an edit of links changes none. (These are proved for calls on the first table.)
+- A new record gets an id that was given out in another catalog, or by an edit that was undone, only if the two stamps agree in 32 bits. That's a chance of one in four billion.
 - A plan is rejected if an edit has been accepted since it was made and not undone, and is accepted if it's applied at once. A refused edit changes no record or link of the register.
 
 ## What's only tested
-- That the other typed methods pass on the right ids and links, and what `ids` and `id_of` return. Long random runs are compared with a plain model, and some of them put copies back.
+- That the other typed methods pass on the right ids and links, and what `ids` and `id_of` return. Long random runs are compared with a plain model, and some of them put copies back or use other catalogs' ids.
 - That a plan lists each cleared link once and the nearest records first, and that a refusal's chain is a shortest one.
 - That `ids` and `referrers` list the oldest record first.
 - The wording of previews and failures.

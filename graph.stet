@@ -187,8 +187,9 @@ internal fn Graph.insert(edit self, table: Size, pointers: [Pointer]) -> RecordI
   }
 
   @check_pointers(table, pointers)
+  @revision = @revision.next()
   @last_numbers[table] += 1
-  record = RecordId(table, @last_numbers[table])
+  record = RecordId(table, @last_numbers[table], @revision.stamp)
   @records.add(record)
   for done, pointer in pointers {
     invariant @links.size == old @links.size
@@ -215,7 +216,6 @@ internal fn Graph.insert(edit self, table: Size, pointers: [Pointer]) -> RecordI
     @links[pointer.link.number].set(record, pointer.target)
   }
 
-  @revision = @revision.next()
   record
 }
 

@@ -21,7 +21,8 @@ pub type Stale = deletion.Stale
 pub type Missing = graph.Missing
 pub type LinkError = graph.LinkError
 
-// Refers to a record of type T. Use it only with the catalog that it came from, or a copy of that.
+// Refers to a record of type T, in the catalog that it came from and in later copies of that. In
+// any other, the record is missing.
 pub type Id<T> { pub readonly record: RecordId }
 
 // A declared link, by which each record of type From can point at one record of type To. Use it

@@ -48,9 +48,11 @@ test "a link can't be set from or to a record that the catalog doesn't have" {
 test "another catalog's id can't make a link point into the wrong table" {
   var shop = empty_shop(), other = empty_shop()
   placed_by = shop.add_link<Order, Customer>("placed by", :cascade)
+  Random.below.answer_next(7)
   order = shop.insert(Order { cents: 500 })
 
-  // The two catalogs numbered their tables differently.
+  // The two catalogs numbered their tables differently, and drew the same stamp.
+  Random.below.answer_next(7)
   stranger = other.insert(Customer { name: "Eve" })
   expect stranger.record == order.record
   expect shop.set_link(placed_by, order, stranger) fails Missing { .. }
