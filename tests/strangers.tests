@@ -1,8 +1,17 @@
-// What a catalog does with an id that it didn't give out: one from an edit that was undone, or from
-// another catalog.
+// What a catalog does with an id or a link that it didn't give out: one from an edit that was
+// undone, or from another catalog.
 
+import runtime
+import sim
 import tables { Missing }
+import tasks
 import ./shop { Customer, Order, empty_shop }
+
+fn expect_unknown_link<E: Copy>(call: concurrent fn() fails E) {
+  sim.allow_panics(1)
+  expect tasks.isolated(call) fails tasks.StopReport { .. }
+  expect runtime.last_stop()?.message == "the link was declared in another catalog, or was undone"
+}
 
 test "the id of a record that was undone doesn't reach the one that takes its place" {
   var shop = empty_shop()
@@ -27,4 +36,17 @@ test "deleting another catalog's customer doesn't delete one of this catalog's o
   _ = shop.insert(Order { cents: 500 })
   stranger = other.insert(Customer { name: "Eve" })
   expect shop.plan_delete(stranger) fails Missing { record: stranger.record, .. }
+}
+
+test "a link that was undone doesn't set the one that takes its place" {
+  expect_unknown_link(() => {
+    var shop = empty_shop()
+    ann = shop.insert(Customer { name: "Ann" })
+    order = shop.insert(Order { cents: 500 })
+    saved = copy shop
+    gift_for = shop.add_link<Order, Customer>("gift for", :block)
+    shop = saved
+    _ = shop.add_link<Order, Customer>("placed by", :cascade)
+    shop.set_link(gift_for, order, ann)
+  })
 }
