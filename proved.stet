@@ -203,6 +203,14 @@ pub fn insert_in_both(edit one: Catalog<Project>, edit other: Catalog<Project>) 
   one.insert(Task { hours: 1 }).record == other.insert(Person { name: "Eve" }).record
 }
 
+// The same for declaring a link, which takes two draws that are equal.
+pub fn add_link_in_both(edit one: Catalog<Project>, edit other: Catalog<Project>) -> Bool {
+  claim if result { one.graph.revision.stamp == other.graph.revision.stamp }
+
+  one.add_link<Task, Person>("done by", :block).id
+    == other.add_link<Task, Task>("part of", :cascade).id
+}
+
 // An insert or an update changes no value but its own, and other calls change none.
 pub fn call_on_task(edit catalog: Catalog<Project>, call: Call<Task, Person>) {
   proved require is_in_step(catalog)
