@@ -78,10 +78,10 @@ The catalog keeps each link beside its record. An `Id` in one of your own fields
 
 A `Plan` has the lists `deleted` and `cleared`. A `Blocked` has the `blocker()`, and the `chain` of references that leads to it. Both print as text, as the other failures do.
 
-A deletion takes time in proportion to the references that it reaches, plus its records times the number of declared links. It doesn't depend on the size of the tables. Building a million linked records and deleting them all takes one or two seconds, and up to 500 MB.
+A deletion takes time in proportion to the references that it reaches, plus its records times the number of declared links. It doesn't depend on the size of the tables. Building a million linked records and deleting them all takes one or two seconds, and about 500 MB.
 
 ## Undoing
-To undo edits, keep `saved = copy shop`, and put it back with `shop = saved`. A plan that was made after any of the undone edits is then stale. An id that one of them returned is missing, like a deleted record's. Drop the links that they returned, since later edits give the same ones out again.
+To undo edits, keep `saved = copy shop`, and put it back with `shop = saved`. A plan that was made after any of the undone edits is then stale. An id that one of them returned is missing, like a deleted record's. A link that one of them declared can't be used again, and panics.
 
 A test that has parameters gets generated answers from `Random`, which often repeat. If it puts copies back or has several catalogs, give it `with Random = FakeRandom.new()`.
 
@@ -103,7 +103,7 @@ All of these are for calls that return.
 - `get` and `has` find every record that `target` or `referrers` returns, for any link that the catalog declared.
 - `apply` removes the values that its plan lists, and leaves every other as it was.
 - A valid `insert` is accepted, and stores its value with just the links that it was given. An `insert` or an `update` changes no other value, and an edit of links changes none. (These are proved for calls on the first table.)
-- A new record gets an id that was given out in another catalog, or by an edit that was undone, only if the two stamps agree in 32 bits. That's a chance of one in four billion.
+- A new record gets an id that was given out in another catalog, or by an edit that was undone, only if the two stamps agree in 32 bits. That's a chance of one in four billion. For a new link, all 63 bits have to agree.
 - A plan is rejected if an edit has been accepted since it was made and not undone, and is accepted if it's applied at once. A refused edit changes no record or link of the register.
 
 ## What's only tested
@@ -114,4 +114,6 @@ All of these are for calls that return.
 - How long a deletion takes. test/large.stet deletes a million records as a tree, as a circle and one by one.
 
 ## What's checked at run time
+Each method that takes a link checks that it was declared in this catalog, and panics if not.
+
 Each edit of a table checks that its `Holds` line calls `change` once, on the table that `table` returns, and panics if not. A line is still trusted to do nothing else.

@@ -14,6 +14,7 @@ internal type Graph {
   // Changes with each edit, so that a plan can tell whether there has been one since it was made.
   internal readonly revision: Revision = Revision(),
 }
+  claim every number, relation in @links { relation.id.number == number }
   // No link points at a missing record, or starts from one.
   claim every relation in @links {
     every referrer, target in relation.targets { @records.has(referrer) and @records.has(target) }
@@ -33,10 +34,11 @@ internal type Graph {
       if (old self).has_deleted(record) { @has_deleted(record) }
     }
   }
-  // A link keeps its tables and its rule, and stays required.
+  // A link keeps its id, its tables and its rule, and stays required.
   claim every method {
     @links.size >= old @links.size and every number, before in old @links {
-      @links[number].from_table == before.from_table
+      @links[number].id == before.id
+        and @links[number].from_table == before.from_table
         and @links[number].to_table == before.to_table
         and @links[number].on_delete == before.on_delete
         and (@links[number].is_required or not before.is_required)
@@ -108,15 +110,21 @@ internal fn Graph.add_link(
   to_table: Size,
   on_delete: OnDelete,
 ) -> LinkId {
-  claim result.number == old @links.size and @links.size == old @links.size + 1
+  claim result.number == old @links.size and @links.size == old @links.size + 1, @has_link(result)
   claim @links[result.number].from_table == from_table, @links[result.number].to_table == to_table
   claim @links[result.number].on_delete == on_delete, not @links[result.number].is_required
   claim every it: Reference { @holds(it) == (old self).holds(it) }
 
-  @names.edit_value((edit names) => names.links.push(name))
-  @links.push(Relation(from_table, to_table, on_delete))
   @revision = @revision.next()
-  LinkId(@links.size - 1)
+  link = LinkId(@links.size, @revision.stamp)
+  @names.edit_value((edit names) => names.links.push(name))
+  @links.push(Relation(link, from_table, to_table, on_delete))
+  link
+}
+
+// Whether the link was declared here, and not in another catalog or by an edit that was undone.
+internal fn Graph.has_link(self, link: LinkId) -> Bool {
+  link.number < @links.size and @links[link.number].id == link
 }
 
 // Fails unless the record exists, and is in that table.
@@ -130,7 +138,7 @@ internal fn Graph.check_exists(self, record: RecordId, table: Size) fails Missin
 
 // Makes sure that every record in the link's table has a target, now and from now on.
 internal fn Graph.require_link(edit self, link: LinkId) fails LinkError {
-  require link.number < @links.size
+  require @has_link(link)
   spec before = (old @links)[link.number]
 
   claim succeeds
@@ -220,7 +228,7 @@ internal fn Graph.insert(edit self, table: Size, pointers: [Pointer]) -> RecordI
 }
 
 fn Graph.starts_at(self, link: LinkId, table: Size) -> Bool {
-  link.number < @links.size and @links[link.number].from_table == table
+  @has_link(link) and @links[link.number].from_table == table
 }
 
 // Fails unless a new record in the table could have exactly these links.
@@ -237,14 +245,14 @@ fn Graph.check_pointers(self, table: Size, pointers: [Pointer]) fails Missing | 
   for number, relation in @links {
     if relation.from_table != table or not relation.is_required { continue }
     if not pointers.any(pointer => pointer.link.number == number) {
-      fail LinkError.required(@names.link(LinkId(number)))
+      fail LinkError.required(@names.link(relation.id))
     }
   }
 }
 
 internal fn Graph.set_link(edit self, link: LinkId, referrer: RecordId, target: RecordId)
     fails Missing {
-  require link.number < @links.size
+  require @has_link(link)
   claim succeeds
     == (@has_in(referrer, @links[link.number].from_table)
       and @has_in(target, @links[link.number].to_table))
@@ -267,7 +275,7 @@ internal fn Graph.set_link(edit self, link: LinkId, referrer: RecordId, target: 
 
 internal fn Graph.clear_link(edit self, link: LinkId, referrer: RecordId)
     fails Missing | LinkError {
-  require link.number < @links.size
+  require @has_link(link)
   claim succeeds
     == (@has_in(referrer, @links[link.number].from_table) and not @links[link.number].is_required)
   claim if succeeds {
@@ -308,9 +316,9 @@ internal fn Graph.remove(edit self, doomed: [RecordId]) {
 
   claim @revision.count > old @revision.count
 
-  prove every number, relation in @links {
+  prove every relation in @links {
     every referrer, target in relation.targets {
-      @holds(Reference { referrer, link: LinkId(number), target })
+      @holds(Reference { referrer, link: relation.id, target })
     }
   }
 
@@ -351,10 +359,10 @@ internal fn Graph.references_to(self, target: RecordId, on_delete: OnDelete) -> 
   }
 
   var references = List<Reference>()
-  for number, relation in @links {
+  for relation in @links {
     if relation.on_delete != on_delete { continue }
     for referrer in relation.referrers_of(target) {
-      references.push(Reference { referrer, link: LinkId(number), target })
+      references.push(Reference { referrer, link: relation.id, target })
     }
   }
 
@@ -363,7 +371,7 @@ internal fn Graph.references_to(self, target: RecordId, on_delete: OnDelete) -> 
 
 // Whether the referrer points at the target by that link.
 internal spec fn Graph.holds(self, reference: Reference) -> Bool {
-  reference.link.number < @links.size
+  @has_link(reference.link)
     and @links[reference.link.number].targets.get(reference.referrer) == reference.target
 }
 

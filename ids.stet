@@ -11,12 +11,13 @@ internal fn RecordId.new(table: Size, number: Int, stamp: Int) -> RecordId {
   RecordId { table: u32(table), stamp: u32.wrap(stamp), number }
 }
 
-// A declared link, between any two tables.
-pub type LinkId { internal number: Size }
+// A declared link, between any two tables. Like a record's id, it has the stamp of the edit that
+// made it.
+pub type LinkId { internal number: Size, stamp: Int }
 
 LinkId is Equal
 
-internal fn LinkId.new(number: Size) -> LinkId { LinkId { number } }
+internal fn LinkId.new(number: Size, stamp: Int) -> LinkId { LinkId { number, stamp } }
 
 // One record's link to another.
 pub data Reference { referrer: RecordId, link: LinkId, target: RecordId }

@@ -307,7 +307,8 @@ spec fn keeps_numbers(project: Project, before: Project) -> Bool {
 
 spec fn keeps_links(graph: Graph, before: Graph) -> Bool {
   graph.links.size >= before.links.size and every number, link in before.links {
-    graph.links[number].from_table == link.from_table
+    graph.links[number].id == link.id
+      and graph.links[number].from_table == link.from_table
       and graph.links[number].to_table == link.to_table
   }
 }

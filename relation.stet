@@ -1,6 +1,6 @@
 // One declared link, with an index of its references in each direction.
 
-import ./ids { RecordId }
+import ./ids { LinkId, RecordId }
 
 // What deleting a link's target does to a record that points at it.
 //   cascade  The referrer is deleted too.
@@ -9,6 +9,7 @@ import ./ids { RecordId }
 pub type OnDelete = cascade | clear | block
 
 internal type Relation {
+  internal readonly id: LinkId,
   internal readonly from_table: Size,
   internal readonly to_table: Size,
   internal readonly on_delete: OnDelete,
@@ -30,8 +31,13 @@ internal type Relation {
     every referrer in referrers { @targets.get(referrer) == target }
   }
 
-internal fn Relation.new(from_table: Size, to_table: Size, on_delete: OnDelete) -> Relation {
-  Relation { from_table, to_table, on_delete }
+internal fn Relation.new(
+  id: LinkId,
+  from_table: Size,
+  to_table: Size,
+  on_delete: OnDelete,
+) -> Relation {
+  Relation { id, from_table, to_table, on_delete }
 }
 
 internal fn Relation.referrers_of(self, target: RecordId) -> List<RecordId> {
@@ -91,7 +97,8 @@ fn Relation.forget(edit self, record: RecordId) {
 
 // Whether the two are declared alike, whatever their references.
 internal spec fn Relation.is_like(self, other: Relation) -> Bool {
-  @from_table == other.from_table
+  @id == other.id
+    and @from_table == other.from_table
     and @to_table == other.to_table
     and @on_delete == other.on_delete
     and @is_required == other.is_required

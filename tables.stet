@@ -25,8 +25,9 @@ pub type LinkError = graph.LinkError
 // any other, the record is missing.
 pub type Id<T> { pub readonly record: RecordId }
 
-// A declared link, by which each record of type From can point at one record of type To. Use it
-// only with the catalog that declared it, or a later copy of that.
+// A declared link, by which each record of type From can point at one record of type To. It
+// belongs to the catalog that declared it, and to later copies of that. Any other panics if it's
+// given the link.
 pub type Link<From, To> { pub readonly id: LinkId }
 
 // A link and its target, for a record of type From that's about to be inserted.
@@ -89,6 +90,7 @@ pub fn Catalog.add_link<Tables: Holds<From> + Holds<To>, From: Owned, To: Owned>
 // if it's a link that deletions clear.
 pub fn Catalog.require_link<Tables: Owned, From, To>(edit self, link: Link<From, To>)
     fails LinkError uses Random {
+  @check_link(link.id)
   @graph.require_link(link.id)
 }
 
@@ -99,6 +101,7 @@ pub fn Catalog.insert<Tables: Holds<T>, T: Owned>(
   take value: T,
   links: [LinkTo<T>] = [],
 ) -> Id<T> fails Missing | LinkError uses Random {
+  for link in links { @check_link(link.pointer.link) }
   record = @graph.insert(@enroll<T>(), links.map(link => link.pointer))
 
   // A closure can't move what it captures, but it can empty an optional.
@@ -127,6 +130,7 @@ pub fn Catalog.set_link<Tables: Owned, From, To>(
   referrer: Id<From>,
   target: Id<To>,
 ) fails Missing uses Random {
+  @check_link(link.id)
   @graph.set_link(link.id, referrer.record, target.record)
 }
 
@@ -135,6 +139,7 @@ pub fn Catalog.clear_link<Tables: Owned, From, To>(
   link: Link<From, To>,
   referrer: Id<From>,
 ) fails Missing | LinkError uses Random {
+  @check_link(link.id)
   @graph.clear_link(link.id, referrer.record)
 }
 
@@ -203,13 +208,20 @@ internal spec fn Catalog.declares<Tables: Holds<From> + Holds<To>, From: Owned, 
   self,
   link: Link<From, To>,
 ) -> Bool {
-  link.id.number < @graph.links.size
+  @graph.has_link(link.id)
     and @table<From>().number == @graph.links[link.id.number].from_table
     and @table<To>().number == @graph.links[link.id.number].to_table
 }
 
+fn Catalog.check_link(self, link: LinkId) {
+  if not @graph.has_link(link) {
+    panic("the link was declared in another catalog, or was undone")
+  }
+}
+
 fn Catalog.relation(self, link: LinkId) -> read Relation {
-  @graph.links.get(link.number) else panic("the link was declared in another catalog")
+  @check_link(link)
+  @graph.links[link.number]
 }
 
 fn Catalog.table<Tables: Holds<T>, T: Owned>(self) -> read Table<T> { @tables.table() }
