@@ -95,15 +95,14 @@ All of these are for calls that return.
 - A plan deletes the records that were asked for and all that cascade from them, and nothing else. Planning always ends, whatever circles there are.
 - A deletion is refused exactly when a record that was asked for is missing, or one that would survive has a blocking link to one that wouldn't. A `Blocked` has a real chain, from a record that was asked for to such a survivor.
 - Applying a plan removes just the records and links that it lists, along with those records' own links. A survivor only loses links whose rule is `:clear`. No other edit removes a record.
-- Each edit draws a random 63-bit stamp, and a plan is rejected unless the catalog has the stamp and the count of edits that it was made at. So a copy that was edited differently can accept it only if two draws were equal, and even then it does just what it lists. `Random` is trusted not to repeat.
-- A new record never gets the id of one that its catalog has deleted.
+- Each edit draws a random 63-bit stamp, and a plan is rejected unless the catalog has the stamp and the count of edits that it was made at. So a copy that was edited differently can accept it only if two draws were equal, and even then it does just what it lists. `Random` is trusted to draw evenly.
+- A new record never gets the id of one that its catalog has deleted. It gets one from another catalog, or from an edit that was undone, only if the two edits' stamps agree in 32 bits, which is a chance of one in four billion. For a new link, all 63 bits have to agree.
 
 **Of the public methods,** on a catalog of two tables, in proved.stet. Your tables run the same generic code, but these aren't proved again for them.
 - After any edits, the tables hold a value for just the records in the register.
 - `get` and `has` find every record that `target` or `referrers` returns, for any link that the catalog declared.
 - `apply` removes the values that its plan lists, and leaves every other as it was.
 - A valid `insert` is accepted, and stores its value with just the links that it was given. An `insert` or an `update` changes no other value, and an edit of links changes none. (These are proved for calls on the first table.)
-- A new record gets an id that was given out in another catalog, or by an edit that was undone, only if the two stamps agree in 32 bits. That's a chance of one in four billion. For a new link, all 63 bits have to agree.
 - A plan is rejected if an edit has been accepted since it was made and not undone, and is accepted if it's applied at once. A refused edit changes no record or link of the register.
 
 ## What's only tested

@@ -110,7 +110,8 @@ internal fn Graph.add_link(
   to_table: Size,
   on_delete: OnDelete,
 ) -> LinkId {
-  claim result.number == old @links.size and @links.size == old @links.size + 1, @has_link(result)
+  claim result.number == old @links.size and @links.size == old @links.size + 1
+  claim @has_link(result), result.stamp == @revision.stamp
   claim @links[result.number].from_table == from_table, @links[result.number].to_table == to_table
   claim @links[result.number].on_delete == on_delete, not @links[result.number].is_required
   claim every it: Reference { @holds(it) == (old self).holds(it) }
@@ -171,6 +172,7 @@ internal fn Graph.insert(edit self, table: Size, pointers: [Pointer]) -> RecordI
   require table < @last_numbers.size
   require pointers.all(pointer => @starts_at(pointer.link, table))
   claim succeeds == (old self).allows(table, pointers)
+  claim if succeeds { result.stamp == u32.wrap(@revision.stamp) }
   claim if succeeds {
     @has_in(result, table)
       and not (old @records).has(result)

@@ -13,7 +13,7 @@ internal fn RecordId.new(table: Size, number: Int, stamp: Int) -> RecordId {
 
 // A declared link, between any two tables. Like a record's id, it has the stamp of the edit that
 // made it.
-pub type LinkId { internal number: Size, stamp: Int }
+pub type LinkId { internal number: Size, internal stamp: Int }
 
 LinkId is Equal
 
