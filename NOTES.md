@@ -5,6 +5,8 @@
 - **What does "committed" cover?** Here each call commits by itself, whole or not at all. There are no transactions of several calls, so a circle of links is closed by setting its last link after the records exist.
 - **Which later edits make a plan stale?** Here all of them do, even one to a record that the plan doesn't touch.
 - **May the package use `Random`?** Putting back a copy rewinds any counter, and records of the user's own types can't be compared. So each edit draws a 63-bit stamp, which is how a plan, an id or a link knows that its history was undone. The price is that users grant `Random`, and can't edit a catalog in code that says `uses nothing`. The other way is to forbid copies and offer `save` and `restore` methods, which would break every program that copies a catalog.
+- **Should a link work in a second catalog that was built alike?** Here it panics, since nothing tells that from a link that was undone. To share links, declare them once and copy the empty catalog. The other way is to match links by their names, which would then have to be different.
+- **Is it enough to trust a `Holds` line to do nothing else?** One that also replaces another table isn't noticed, and leaves links to records that `get` can't find. Catching it would mean checking every table on every edit.
 
 ## Rules that must always hold
 1. No link ever points at a missing record.
