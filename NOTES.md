@@ -1,28 +1,36 @@
 # Notes
 
 ## Open questions about the spec
-- **Where does a link's value live?** The spec doesn't say. Here it's in the catalog, beside the record, and not in a field of the record's own type. So no edit of a record can break a link, but an `Id` that's kept in a field is only a value, and nothing checks it.
-- **What does "committed" cover?** Here each call commits by itself, whole or not at all. There are no transactions of several calls, so a circle of links is closed by setting its last link after the records exist.
-- **Which later edits make a plan stale?** Here all of them do, even one to a record that the plan doesn't touch.
-- **May the package use `Random`?** Putting back a copy rewinds any counter, and records of the user's own types can't be compared. So each edit draws a 63-bit stamp, which is how a plan, an id or a link knows that its history was undone. The price is that users grant `Random`, and can't edit a catalog in code that says `uses nothing`. The other way is to forbid copies and offer `save` and `restore` methods, which would break every program that copies a catalog.
-- **Should a link work in a second catalog that was built alike?** Here it panics, since nothing tells that from a link that was undone. To share links, declare them once and copy the empty catalog. The other way is to match links by their names, which would then have to be different.
-- **Is it enough to trust a `Holds` line to do nothing else?** One that also replaces another table isn't noticed, and leaves links to records that `get` can't find. Catching it would mean checking every table on every edit.
+- **Is it enough that a copy made inside a transaction stays inside it?** Such a copy is the same value as the catalog, so no call can tell them apart, and Stet can't refuse to make it. One that's kept past the transaction never commits, so its required links are never checked. `is_in_transaction` shows it. The other way is to forbid all copies and offer `save` and `restore`, which would break every program that copies a catalog.
+- **May a table of values that can't be copied have its own constructor?** A rollback needs a copy of each updated value, and generic Stet code can't ask whether a type can be copied. So `Table.new` now needs a type that can, and a program with a table of any other has to change that line to `Table.new_unique`. The other way is for `update` to need such a type, which would break generic helpers and leave no way to update the others.
 
 ## Rules that must always hold
-1. No link ever points at a missing record.
+1. No link ever points at a missing record, even inside a transaction.
 2. A deletion removes the records that I named and those that cascade from them, and nothing else. It does just what its preview showed.
 3. A deletion is blocked exactly when a record that would survive it has a blocking link to one that wouldn't, and the refusal shows the chain from a record that I named to that survivor.
-4. A plan made before a later edit is rejected as stale, even if the catalog was put back from a copy before that edit.
+4. A plan never acts on a state other than the one that it was made in. One made before a later edit is rejected as stale, unless that edit has been undone. One made after an edit that was undone is stale, whatever edits follow.
 5. A call that's refused changes nothing.
 6. An id never finds another record, even if its own was deleted or undone, or is in another catalog. Nor does a link ever act as another link.
-7. A record never lacks a link that I've made required.
+7. Outside a transaction, a record never lacks a link that I've made required.
+8. A transaction is all or nothing. After a rollback, every record, value, link and requirement is as it was when that transaction began.
 
 ## Other rules
-- Every accepted call that edits makes plans stale, even if it sets a link to the target that it had, or applies an empty plan. Reading, planning and refused calls don't.
+- Links stay in the catalog, beside their records. An id in a record's own field is only a value, and nothing checks it.
+- The package may use random numbers. Each edit draws a stamp, which is how a plan, an id or a link knows that its history was undone.
+- The `Holds` line that names a table is trusted to do nothing else.
+- Every accepted call that edits makes plans stale, even if it touches nothing in the plan, sets a link to the target that it had, or applies an empty plan. Reading, planning, refused calls, and beginning or committing a transaction don't.
+- A plan that was good when a transaction began is good again after its rollback. One made after an edit that was rolled back is stale for ever.
 - A plan is only for the state that it was made in. An unedited copy of that state accepts it, even if it's put back after other edits. An earlier copy, an edited one or another catalog rejects it, even if it holds the same records. (All catalogs that have never been edited are in one state.)
 - Ids and links belong to the catalog that made them, and to its later copies. In any other, an id is missing, and a link panics, even if that catalog declared one just like it.
-- A record's number, as in "customers #2", is only for people to read. After an undo a new record can get the same one, so compare whole ids.
-- A required link can't have the rule `:clear`, and can't be made optional again. To require a link from a table to itself, or all the links of a circle, insert and link the first records before you require it.
+- A record's number, as in "customers #2", is only for people to read. A rollback never frees a number, but once a copy is put back a new record can get the same one, so compare whole ids.
+- A required link can't have the rule `:clear`, and can't be made optional again. Only a rollback or a copy undoes the requirement.
+- Outside a transaction, each call commits by itself. A transaction commits if its block ends normally. If the block fails, it's rolled back, and fails in the same way.
+- Inside a transaction, a record may lack a required link. If any does at the outermost commit, that's rolled back and fails. The failure lists each such record with its link, in the order that the links were declared, and then oldest record first. Every other refusal is immediate, including that of requiring a `:clear` link.
+- An inner rollback undoes only the inner edits. An outer one also undoes inner transactions that committed.
+- After a rollback, the ids that it undid are missing, and a link that it undid panics. Lists are in their old order, and so are a new plan's lines and a refusal's chain.
+- A transaction's time and memory follow what it touches. Only requiring a link looks through the records.
+- A copy made inside a transaction stays inside that transaction. It can be put back there. A transaction panics if its block ends with any other catalog in place.
+- Inside a transaction, updating a record of a table that `Table.new_unique` made panics.
 - A record's own link to itself never blocks its deletion.
 - If several survivors block a deletion, the refusal shows one whose chain is shortest.
 - Naming a record twice in one deletion is the same as naming it once. Giving one link twice in an insert is refused.
