@@ -1,6 +1,6 @@
 // One declared link, with an index of its references in each direction.
 
-import ./ids { LinkId, RecordId }
+import ./ids { LinkId, RecordId, Reference }
 
 // What deleting a link's target does to a record that points at it.
 //   cascade  The referrer is deleted too.
@@ -30,6 +30,10 @@ internal type Relation {
   claim every target, referrers in @referrers {
     every referrer in referrers { @targets.get(referrer) == target }
   }
+
+// A reference that was dropped, and where it stood among its target's referrers. Plans list records
+// in that order, so an undo has to restore it.
+internal data Cut { reference: Reference, position: Size }
 
 internal fn Relation.new(
   id: LinkId,
@@ -93,6 +97,35 @@ fn Relation.forget(edit self, record: RecordId) {
   if record.table != @to_table { return }
   referrers = @referrers.swap_remove(record) else return
   for referrer in referrers { @targets.swap_remove(referrer) }
+}
+
+// Does what `clear` does, and adds what's needed to undo that to the list.
+internal fn Relation.cut(edit self, referrer: RecordId, edit cuts: List<Cut>) {
+  target = @targets.get(referrer) else return
+  position = @referrers[target].position(referrer) else panic("it's in both indexes")
+  cuts.push(Cut { reference: Reference { referrer, link: @id, target }, position })
+  @clear(referrer)
+}
+
+// The same for `forget_all`.
+internal fn Relation.cut_all(edit self, records: [RecordId], edit cuts: List<Cut>) {
+  claim @is_without(old self, records)
+
+  for record in records {
+    if record.table == @from_table { @cut(record, edit cuts) }
+    for referrer in @referrers_of(record) { @cut(referrer, edit cuts) }
+  }
+}
+
+// Undoes a cut. Any later ones have to be undone first.
+internal fn Relation.mend(edit self, cut: Cut) {
+  @set(cut.reference.referrer, cut.reference.target)
+
+  // The cut moved the last referrer into its gap. Removing that one moves this one there.
+  edit others = @referrers[cut.reference.target]
+  moved = others.key_at(cut.position)
+  others.swap_remove(moved)
+  others.add(moved)
 }
 
 // Whether the two are declared alike, whatever their references.
