@@ -2,7 +2,8 @@
 // are linked.
 
 import ./ids { LinkId, Names, RecordId, Reference }
-import ./relation { OnDelete, Relation }
+import ./journal { Journal }
+import ./relation { Cut, OnDelete, Relation }
 import ./revision { Revision }
 
 internal type Graph {
@@ -13,7 +14,11 @@ internal type Graph {
   internal readonly names: Frozen<Names> = Frozen.of(Names {}),
   // Changes with each edit, so that a plan can tell whether there has been one since it was made.
   internal readonly revision: Revision = Revision(),
+  // The last count that a revision was given. Like last_numbers, it isn't rolled back.
+  last_count: Int = 0,
+  internal readonly journal: Journal = Journal(),
 }
+  claim @revision.count <= @last_count
   claim every number, relation in @links { relation.id.number == number }
   // No link points at a missing record, or starts from one.
   claim every relation in @links {
@@ -27,15 +32,15 @@ internal type Graph {
       }
     }
   }
-  // A deleted record never comes back.
+  // A deleted record never comes back, except by a rollback.
   claim every record in @records { was_issued(@last_numbers, record) }
-  claim every method {
+  claim every method except [roll_back] {
     every record: RecordId {
       if (old self).has_deleted(record) { @has_deleted(record) }
     }
   }
   // A link keeps its id, its tables and its rule, and stays required.
-  claim every method {
+  claim every method except [roll_back] {
     @links.size >= old @links.size and every number, before in old @links {
       @links[number].id == before.id
         and @links[number].from_table == before.from_table
@@ -45,20 +50,20 @@ internal type Graph {
     }
   }
   // Each of these is changed only by the methods that are meant to change it.
-  claim every method except [insert, remove] { identical(@records, old @records) }
+  claim every method except [insert, remove, roll_back] { identical(@records, old @records) }
   claim every method except [add_table] { @table_count() == (old self).table_count() }
-  claim every method except [add_link] { @links.size == old @links.size }
-  claim every method except [require_link] {
+  claim every method except [add_link, roll_back] { @links.size == old @links.size }
+  claim every method except [require_link, roll_back] {
     @links.size >= old @links.size
       and every number, before in old @links { @links[number].is_required == before.is_required }
   }
   // Every edit raises the revision, and a refused one changes nothing. Numbering a table isn't an
   // edit, since a user can't see it.
-  claim every method except [add_table] {
+  claim every method except [add_table, begin, commit, roll_back] {
     identical(self, old self) or (succeeds and @revision.count > old @revision.count)
   }
   // Each edit keeps a stamp that it drew itself, which another copy can have only by chance.
-  claim every method except [add_table] {
+  claim every method except [add_table, begin, commit, roll_back] {
     if succeeds {
       any Random.below(limit) returned stamp { limit == (1 << 63) - 1 and @revision.stamp == stamp }
     }
@@ -116,10 +121,11 @@ internal fn Graph.add_link(
   claim @links[result.number].on_delete == on_delete, not @links[result.number].is_required
   claim every it: Reference { @holds(it) == (old self).holds(it) }
 
-  @revision = @revision.next()
+  @revision = Revision.next(edit @last_count)
   link = LinkId(@links.size, @revision.stamp)
   @names.edit_value((edit names) => names.links.push(name))
   @links.push(Relation(link, from_table, to_table, on_delete))
+  @journal.note(:declared)
   link
 }
 
@@ -163,8 +169,12 @@ internal fn Graph.require_link(edit self, link: LinkId) fails LinkError {
     fail LinkError.required(@names.link(link))
   }
 
-  @links[link.number].is_required = true
-  @revision = @revision.next()
+  if not relation.is_required {
+    @links[link.number].is_required = true
+    @journal.note(:required(link.number))
+  }
+
+  @revision = Revision.next(edit @last_count)
 }
 
 internal fn Graph.insert(edit self, table: Size, pointers: [Pointer]) -> RecordId
@@ -197,7 +207,7 @@ internal fn Graph.insert(edit self, table: Size, pointers: [Pointer]) -> RecordI
   }
 
   @check_pointers(table, pointers)
-  @revision = @revision.next()
+  @revision = Revision.next(edit @last_count)
   @last_numbers[table] += 1
   record = RecordId(table, @last_numbers[table], @revision.stamp)
   @records.add(record)
@@ -226,6 +236,7 @@ internal fn Graph.insert(edit self, table: Size, pointers: [Pointer]) -> RecordI
     @links[pointer.link.number].set(record, pointer.target)
   }
 
+  @journal.note(:inserted(record))
   record
 }
 
@@ -271,8 +282,11 @@ internal fn Graph.set_link(edit self, link: LinkId, referrer: RecordId, target: 
 
   @check_exists(referrer, @links[link.number].from_table)
   @check_exists(target, @links[link.number].to_table)
+  var cuts = List<Cut>()
+  if @journal.is_open() { @links[link.number].cut(referrer, edit cuts) }
   @links[link.number].set(referrer, target)
-  @revision = @revision.next()
+  @journal.note(:relinked(link.number, referrer, cuts))
+  @revision = Revision.next(edit @last_count)
 }
 
 internal fn Graph.clear_link(edit self, link: LinkId, referrer: RecordId)
@@ -288,8 +302,15 @@ internal fn Graph.clear_link(edit self, link: LinkId, referrer: RecordId)
 
   @check_exists(referrer, @links[link.number].from_table)
   if @links[link.number].is_required { fail LinkError.required(@names.link(link)) }
-  @links[link.number].clear(referrer)
-  @revision = @revision.next()
+  var cuts = List<Cut>()
+  if @journal.is_open() {
+    @links[link.number].cut(referrer, edit cuts)
+  } else {
+    @links[link.number].clear(referrer)
+  }
+
+  @journal.note(:relinked(link.number, referrer, cuts))
+  @revision = Revision.next(edit @last_count)
 }
 
 // Records that a record's value is being changed.
@@ -298,11 +319,11 @@ internal fn Graph.touch(edit self, record: RecordId, table: Size) fails Missing 
   claim identical(@links, old @links)
 
   @check_exists(record, table)
-  @revision = @revision.next()
+  @revision = Revision.next(edit @last_count)
 }
 
 // Removes the records, and every reference from or to them.
-internal fn Graph.remove(edit self, doomed: [RecordId]) {
+internal fn Graph.remove(edit self, take doomed: List<RecordId>) {
   proved require every it: Reference {
     if @holds(it) and doomed.has(it.target) { doomed.has(it.referrer) or @holds_as(it, :clear) }
   }
@@ -330,6 +351,7 @@ internal fn Graph.remove(edit self, doomed: [RecordId]) {
     }
   }
 
+  var cuts = List<Cut>()
   for number in 0..@links.size {
     invariant @links.size == old @links.size
     invariant every at, relation in @links {
@@ -340,7 +362,11 @@ internal fn Graph.remove(edit self, doomed: [RecordId]) {
       }
     }
 
-    @links[number].forget_all(doomed)
+    if @journal.is_open() {
+      @links[number].cut_all(doomed, edit cuts)
+    } else {
+      @links[number].forget_all(doomed)
+    }
   }
 
   for done, record in doomed {
@@ -351,7 +377,27 @@ internal fn Graph.remove(edit self, doomed: [RecordId]) {
     @records.swap_remove(record)
   }
 
-  @revision = @revision.next()
+  @journal.note(:removed(doomed, cuts))
+  @revision = Revision.next(edit @last_count)
+}
+
+// Opens a transaction, inside any that are open already.
+internal fn Graph.begin(edit self) { @journal.begin(Revision.next(edit @last_count), @revision) }
+
+internal fn Graph.commit(edit self) {
+  require @journal.is_open()
+
+  @journal.commit()
+}
+
+// Undoes the innermost transaction. The tables keep their numbers, and their last records' too.
+internal fn Graph.roll_back(edit self) {
+  require @journal.is_open()
+
+  @revision = @journal.roll_back(edit @records, edit @links)
+  if @names.links.size > @links.size {
+    @names.edit_value((edit names) => names.links.truncate(@links.size))
+  }
 }
 
 // Returns the references to a record, by all the links that have that rule.

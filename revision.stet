@@ -2,14 +2,15 @@
 
 const stamp_count = Int.max_value()
 
-// The count never repeats while a catalog is edited. But putting back a copy rewinds it, along with
-// everything else in the catalog, so each edit also draws a random stamp.
+// No two edits of a catalog get the same count, even if one is rolled back. But putting back a copy
+// rewinds it, along with everything else in the catalog, so each edit also draws a random stamp.
 internal type Revision { internal readonly count: Int = 0, internal readonly stamp: Int = 0 }
 
 Revision is Equal
 
 internal fn Revision.new() -> Revision { Revision {} }
 
-internal fn Revision.next(self) -> Revision {
-  Revision { count: @count + 1, stamp: Random.below(stamp_count) }
+internal fn Revision.next(edit last_count: Int) -> Revision {
+  last_count += 1
+  Revision { count: last_count, stamp: Random.below(stamp_count) }
 }

@@ -8,6 +8,7 @@ pub module
 import ./deletion
 import ./graph { Graph, Pointer }
 import ./ids
+import ./originals { Originals, Step }
 import ./relation { Relation }
 
 pub type RecordId = ids.RecordId
@@ -46,12 +47,30 @@ pub type Table<T: Owned> {
   // The catalog numbers a table when it first needs it.
   internal readonly number: Size? = none,
   internal readonly values: Map<RecordId, T> = Map(),
+  internal readonly originals: Originals<T> = Originals.new(),
+  // `update` takes any type of value, so it can't copy one by itself.
+  copier: (fn(T) -> T)?,
   // Shows whether an edit through a `Holds` line arrived here.
   edit_count: Int = 0,
 }
 
 // The name is used in messages.
-pub fn Table.new(take name: Text) -> Table<T> { Table { name } }
+pub fn Table.new<T: Owned + Copy>(take name: Text) -> Table<T> {
+  Table { name, copier: copy_of<T>(_) }
+}
+
+// Makes a table for values that can't be copied. Inside a transaction its records can be inserted,
+// linked and deleted, but `update` panics, since a rollback couldn't bring the old value back.
+pub fn Table.new_unique(take name: Text) -> Table<T> { Table { name, copier: none } }
+
+fn copy_of<T: Copy>(value: T) -> T { copy value }
+
+// Keeps a copy of a value that's about to be edited, if a rollback would need it.
+fn Table.keep_original(edit self, record: RecordId) {
+  if @originals.levels.is_empty() { return }
+  copier = @copier else panic("a value that can't be copied can't be updated in a transaction")
+  if @originals.needs(record) { @originals.offer(record, copier(@values[record])) }
+}
 
 // Says which field of your record of tables is the table of T. Both members have to name the same
 // field, and do nothing else. An edit panics unless `edit_table` calls `change` once, on the table
@@ -68,6 +87,8 @@ pub type Catalog<Tables: Owned> {
   // For each table, a function that removes a value from it. A plan doesn't know its records'
   // types.
   internal readonly removers: List<fn(edit Tables, RecordId)> = [],
+  // And one that has it follow a transaction's steps.
+  internal readonly followers: List<fn(edit Tables, Step)> = [],
 }
 
 pub fn Catalog.new(take tables: Tables) -> Catalog<Tables> { Catalog { tables, graph: Graph() } }
@@ -108,6 +129,7 @@ pub fn Catalog.insert<Tables: Holds<T>, T: Owned>(
   var unstored: T? = value
   edit_checked<Tables, T>(edit @tables, (edit table) => {
     table.values[record] = unstored.take() else panic("edit_checked calls its closure only once")
+    table.originals.offer(record, none)
   })
 
   Id { record }
@@ -120,7 +142,10 @@ pub fn Catalog.update<Tables: Holds<T>, T: Owned>(
   change: pure fn(edit T) uses nothing,
 ) fails Missing uses Random {
   @graph.touch(id.record, @enroll<T>())
-  edit_checked<Tables, T>(edit @tables, (edit table) => change(edit table.values[id.record]))
+  edit_checked<Tables, T>(edit @tables, (edit table) => {
+    table.keep_original(id.record)
+    change(edit table.values[id.record])
+  })
 }
 
 // Points a record's link at the target, in place of any earlier one.
@@ -157,6 +182,22 @@ pub fn Catalog.plan_delete_all(self, records: [RecordId]) -> Plan fails Missing 
 pub fn Catalog.apply(edit self, plan: Plan) fails Stale uses Random {
   deletion.apply(edit @graph, plan)
   remove_values(edit @tables, @removers, plan.deleted)
+}
+
+// Runs the block as one transaction, and returns its result. If the block fails, all that it did to
+// the catalog is undone, and this fails in the same way. Transactions may be nested.
+pub fn Catalog.transaction<Tables: Owned, R: Owned, E>(
+  edit self,
+  block: fn(edit Catalog<Tables>) -> R fails E,
+) -> R fails E uses Random {
+  @begin()
+  outcome = block(edit self) catch problem {
+    @roll_back()
+    fail problem
+  }
+
+  @commit()
+  outcome
 }
 
 pub fn Catalog.get<Tables: Holds<T>, T: Owned>(self, id: Id<T>) -> read T? {
@@ -213,6 +254,21 @@ internal spec fn Catalog.declares<Tables: Holds<From> + Holds<To>, From: Owned, 
     and @table<To>().number == @graph.links[link.id.number].to_table
 }
 
+fn Catalog.begin(edit self) {
+  @graph.begin()
+  follow_all(edit @tables, @followers, :begin)
+}
+
+fn Catalog.commit(edit self) {
+  @graph.commit()
+  follow_all(edit @tables, @followers, :commit)
+}
+
+fn Catalog.roll_back(edit self) {
+  @graph.roll_back()
+  follow_all(edit @tables, @followers, :roll_back)
+}
+
 fn Catalog.check_link(self, link: LinkId) {
   if not @graph.has_link(link) {
     panic("the link was declared in another catalog, or was undone")
@@ -230,8 +286,13 @@ fn Catalog.table<Tables: Holds<T>, T: Owned>(self) -> read Table<T> { @tables.ta
 fn Catalog.enroll<Tables: Holds<T>, T: Owned>(edit self) -> Size {
   if @table<T>().number is some(number) { return number }
   number = @graph.add_table(@tables.table().name)
-  edit_checked<Tables, T>(edit @tables, (edit table) => table.number = number)
+  edit_checked<Tables, T>(edit @tables, (edit table) => {
+    table.number = number
+    for _ in 0..@graph.journal.savepoints.size { table.originals.follow(:begin, edit table.values) }
+  })
+
   @removers.push(remover_of<Tables, T>())
+  @followers.push(follower_of<Tables, T>())
   number
 }
 
@@ -249,7 +310,28 @@ internal fn remover_of<Tables: Holds<T>, T: Owned>() -> fn(edit Tables, RecordId
 }
 
 fn remove_value<Tables: Holds<T>, T: Owned>(edit tables: Tables, record: RecordId) {
-  edit_checked<Tables, T>(edit tables, (edit table) => { _ = table.values.swap_remove(record) })
+  edit_checked<Tables, T>(edit tables, (edit table) => {
+    table.originals.offer(record, table.values.swap_remove(record))
+  })
+}
+
+internal fn follow_all<Tables: Owned>(
+  edit tables: Tables,
+  followers: [fn(edit Tables, Step)],
+  step: Step,
+) {
+  for follower in followers { follower(edit tables, step) }
+}
+
+internal fn follower_of<Tables: Holds<T>, T: Owned>() -> fn(edit Tables, Step) {
+  follow<Tables, T>(_, _)
+}
+
+fn follow<Tables: Holds<T>, T: Owned>(edit tables: Tables, step: Step) {
+  edit_checked<Tables, T>(
+    edit tables,
+    (edit table) => table.originals.follow(step, edit table.values),
+  )
 }
 
 // Every edit of a table comes through here. The user writes the `Holds` line, and a wrong one would
