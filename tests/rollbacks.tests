@@ -1,0 +1,138 @@
+// What a rollback means for plans, links and values that can't be copied.
+
+import runtime
+import sim
+import tables { Catalog, Holds, Link, Plan, Stale, Table }
+import tasks
+import ./businesses { GaveUp }
+import ./shop { Customer, Invoice, Order, Shop, sample }
+
+fn roll_back<Tables: Owned, E>(
+  edit catalog: Catalog<Tables>,
+  block: fn(edit Catalog<Tables>) fails E,
+) {
+  var is_finished = false
+  catalog.transaction((edit tx) => {
+    block(edit tx)
+    is_finished = true
+    fail GaveUp {}
+  }) catch _ {}
+
+  expect is_finished
+}
+
+fn expect_panic<E: Copy>(message: Str, call: concurrent fn() fails E) {
+  sim.allow_panics(1)
+  expect tasks.isolated(call) fails tasks.StopReport { .. }
+  expect runtime.last_stop()?.message == message
+}
+
+test "beginning and committing don't make a plan stale" {
+  var s = sample()
+  before = s.shop.plan_delete(s.bob)
+  s.shop.transaction((edit tx) => tx.transaction((edit _) => {}))
+  inside = s.shop.transaction((edit tx) => {
+    tx.apply(before)
+    tx.plan_delete(s.order)
+  })
+
+  s.shop.apply(inside)
+  expect s.shop.ids<Customer>() == [s.ann] and s.shop.count<Order>() == 0
+}
+
+test "a plan that was applied and rolled back is good again, and a new one reads the same" {
+  var s = sample()
+  var orders = [s.order].list()
+  for cents in 0..4 {
+    orders.push(s.shop.insert(Order { cents }, [s.placed_by.to(s.ann)]))
+  }
+
+  plan = s.shop.plan_delete(s.ann)
+  order = each(orders)
+  how = each(0..5)
+  roll_back(edit s.shop, (edit tx) => match how {
+    0 => tx.apply(plan)
+    1 => tx.apply(tx.plan_delete(order))
+    2 => tx.clear_link(s.placed_by, order)
+    3 => tx.set_link(s.placed_by, order, s.bob)
+    else => tx.set_link(s.placed_by, order, s.ann)
+  })
+
+  expect "{s.shop.plan_delete(s.ann)}" == "{plan}"
+  s.shop.apply(plan)
+  expect s.shop.count<Order>() == 0
+}
+
+test "a plan from an edit that was rolled back stays stale, even if the same stamp is drawn again" {
+  var s = sample(), plans = List<Plan>()
+  roll_back(edit s.shop, (edit tx) => {
+    Random.below.answer_next(7)
+    tx.update(s.ann, (edit customer) => customer.name = "Anne")
+    plans.push(tx.plan_delete(s.bob))
+  })
+
+  for _ in 0..3 {
+    expect s.shop.apply(plans[0]) fails Stale {}
+    Random.below.answer_next(7)
+    s.shop.update(s.ann, (edit customer) => customer.name = "Anne")
+  }
+}
+
+test "a rollback undoes a new requirement, and keeps an old one that was asked for again" {
+  var s = sample()
+  s.shop.require_link(s.bills)
+  roll_back(edit s.shop, (edit tx) => {
+    tx.require_link(s.placed_by)
+    tx.require_link(s.bills)
+  })
+
+  _ = s.shop.insert(Order { cents: 1 })
+  expect s.shop.insert(Invoice { cents: 1 }) fails :required("bills")
+}
+
+test "a link that was rolled back panics, and its name isn't given to the next one" {
+  is_replaced = each(false, true)
+  expect_panic("the link was declared in another catalog, or was undone", () => {
+    var s = sample(), undone = List<Link<Order, Customer>>()
+    roll_back(edit s.shop, (edit tx) => undone.push(tx.add_link<Order, Customer>("for", :clear)))
+    if is_replaced {
+      gift_for = s.shop.add_link<Order, Customer>("gift for", :clear)
+      expect s.shop.require_link(gift_for) fails :cleared_on_delete("gift for")
+    }
+
+    s.shop.set_link(undone[0], s.order, s.ann)
+  })
+}
+
+unique type Voucher { cents: Int }
+data Wallet { vouchers: Table<Voucher> = Table.new_unique("vouchers") }
+
+Wallet is Holds<Voucher> {
+  fn table(self) -> read Table<Voucher> { @vouchers }
+  fn edit_table(edit self, change: fn(edit Table<Voucher>)) { change(edit @vouchers) }
+}
+
+test "a value that can't be copied is updated outside a transaction, and comes back if deleted" {
+  var wallet = Catalog.new(Wallet {})
+  id = wallet.insert(Voucher { cents: 500 })
+  wallet.update(id, (edit voucher) => voucher.cents += 1)
+  roll_back(edit wallet, (edit tx) => {
+    _ = tx.insert(Voucher { cents: 1 })
+    tx.apply(tx.plan_delete(id))
+  })
+
+  wallet.update(id, (edit voucher) => voucher.cents += 1)
+  expect wallet.ids<Voucher>() == [id] and wallet.get(id)?.cents == 502
+}
+
+test "updating a value that can't be copied panics inside a transaction" {
+  is_new = each(false, true)
+  expect_panic("a value that can't be copied can't be updated in a transaction", () => {
+    var wallet = Catalog.new(Wallet {})
+    older = wallet.insert(Voucher { cents: 500 })
+    wallet.transaction((edit tx) => {
+      id = if is_new { tx.insert(Voucher { cents: 1 }) } else { older }
+      tx.update(id, (edit voucher) => voucher.cents += 1)
+    })
+  })
+}
