@@ -1,7 +1,7 @@
 // The part of a catalog that knows nothing of its user's types: which records exist, and how they
 // are linked.
 
-import ./ids { LinkId, Names, RecordId, Reference }
+import ./ids { Gap, LinkId, Names, RecordId, Reference }
 import ./journal { Journal }
 import ./relation { Cut, OnDelete, Relation }
 import ./revision { Revision }
@@ -24,11 +24,13 @@ internal type Graph {
   claim every relation in @links {
     every referrer, target in relation.targets { @records.has(referrer) and @records.has(target) }
   }
-  // No record lacks a required link.
+  // No record lacks a required link, unless a transaction is open and its commit will check.
   claim every relation in @links {
     if relation.is_required {
       relation.on_delete != :clear and every record in @records {
-        if record.table == relation.from_table { relation.targets.has(record) }
+        if record.table == relation.from_table and not relation.targets.has(record) {
+          @journal.is_open() and @journal.deferred.has(Gap { record, link: relation.id })
+        }
       }
     }
   }
@@ -93,6 +95,20 @@ LinkError is Shown {
   }
 }
 
+// A transaction would have left records without links that are required, so it was rolled back.
+pub type Incomplete {
+  // In the order that the links were declared, and then oldest record first.
+  pub readonly gaps: List<Gap>,
+  names: Frozen<Names>,
+}
+
+Incomplete is Shown {
+  fn text(self) -> Text {
+    gaps = @gaps.map(gap => "{@names.record(gap.record)} lacks \"{@names.link(gap.link)}\"")
+    "can't commit without the required links: {gaps.join(", ")}"
+  }
+}
+
 // One link of a record that's about to be inserted.
 internal data Pointer { link: LinkId, target: RecordId }
 
@@ -143,15 +159,17 @@ internal fn Graph.check_exists(self, record: RecordId, table: Size) fails Missin
   }
 }
 
-// Makes sure that every record in the link's table has a target, now and from now on.
+// Makes sure that every record in the link's table has a target, now and from now on. In a
+// transaction, that's left to the commit.
 internal fn Graph.require_link(edit self, link: LinkId) fails LinkError {
   require @has_link(link)
   spec before = (old @links)[link.number]
 
   claim succeeds
-    == (before.on_delete != :clear and every record in old @records {
-      if record.table == before.from_table { before.targets.has(record) }
-    })
+    == (before.on_delete != :clear
+      and (@journal.is_open() or every record in old @records {
+        if record.table == before.from_table { before.targets.has(record) }
+      }))
 
   claim if succeeds {
     @links.size == old @links.size and every number, it in @links {
@@ -163,10 +181,10 @@ internal fn Graph.require_link(edit self, link: LinkId) fails LinkError {
 
   relation = @links[link.number]
   if relation.on_delete == :clear { fail LinkError.cleared_on_delete(@names.link(link)) }
-  if @records.any(
-    record => record.table == relation.from_table and not relation.targets.has(record)
-  ) {
-    fail LinkError.required(@names.link(link))
+  for record in @records {
+    if record.table != relation.from_table or relation.targets.has(record) { continue }
+    if not @journal.is_open() { fail LinkError.required(@names.link(link)) }
+    @journal.defer(Gap { record, link })
   }
 
   if not relation.is_required {
@@ -236,8 +254,16 @@ internal fn Graph.insert(edit self, table: Size, pointers: [Pointer]) -> RecordI
     @links[pointer.link.number].set(record, pointer.target)
   }
 
+  if @journal.is_open() { defer_gaps(edit @journal, @links, record) }
   @journal.note(:inserted(record))
   record
+}
+
+fn defer_gaps(edit log: Journal, links: [Relation], record: RecordId) {
+  for relation in links {
+    if relation.from_table != record.table or not relation.is_required { continue }
+    if not relation.targets.has(record) { log.defer(Gap { record, link: relation.id }) }
+  }
 }
 
 fn Graph.starts_at(self, link: LinkId, table: Size) -> Bool {
@@ -255,6 +281,7 @@ fn Graph.check_pointers(self, table: Size, pointers: [Pointer]) fails Missing | 
     }
   }
 
+  if @journal.is_open() { return }
   for number, relation in @links {
     if relation.from_table != table or not relation.is_required { continue }
     if not pointers.any(pointer => pointer.link.number == number) {
@@ -293,7 +320,8 @@ internal fn Graph.clear_link(edit self, link: LinkId, referrer: RecordId)
     fails Missing | LinkError {
   require @has_link(link)
   claim succeeds
-    == (@has_in(referrer, @links[link.number].from_table) and not @links[link.number].is_required)
+    == (@has_in(referrer, @links[link.number].from_table)
+      and (@journal.is_open() or not @links[link.number].is_required))
   claim if succeeds {
     every it: Reference {
       @holds(it) == ((old self).holds(it) and not (it.link == link and it.referrer == referrer))
@@ -301,7 +329,11 @@ internal fn Graph.clear_link(edit self, link: LinkId, referrer: RecordId)
   }
 
   @check_exists(referrer, @links[link.number].from_table)
-  if @links[link.number].is_required { fail LinkError.required(@names.link(link)) }
+  if @links[link.number].is_required {
+    if not @journal.is_open() { fail LinkError.required(@names.link(link)) }
+    @journal.defer(Gap { record: referrer, link })
+  }
+
   var cuts = List<Cut>()
   if @journal.is_open() {
     @links[link.number].cut(referrer, edit cuts)
@@ -384,10 +416,25 @@ internal fn Graph.remove(edit self, take doomed: List<RecordId>) {
 // Opens a transaction, inside any that are open already.
 internal fn Graph.begin(edit self) { @journal.begin(Revision.next(edit @last_count), @revision) }
 
-internal fn Graph.commit(edit self) {
+// Ends the innermost transaction. If this fails, that's still open.
+internal fn Graph.commit(edit self) fails Incomplete {
   require @journal.is_open()
 
+  if @journal.savepoints.size == 1 {
+    var gaps = @journal.deferred.keys().filter(gap => @has_gap(gap))
+    gaps.sort_by(gap => (gap.link.number, gap.record.number))
+    if not gaps.is_empty() { fail Incomplete { gaps, names: @names } }
+  }
+
   @journal.commit()
+}
+
+fn Graph.has_gap(self, gap: Gap) -> Bool {
+  if not @has_link(gap.link) or not @records.has(gap.record) { return false }
+  relation = @links[gap.link.number]
+  relation.is_required
+    and relation.from_table == gap.record.table
+    and not relation.targets.has(gap.record)
 }
 
 // Undoes the innermost transaction. The tables keep their numbers, and their last records' too.
@@ -434,7 +481,7 @@ spec fn Graph.has_in(self, record: RecordId, table: Size) -> Bool {
 }
 
 // Whether a new record may have these links. Each target has to exist, no link may be given twice,
-// and no required one may be left out.
+// and outside a transaction no required one may be left out.
 internal spec fn Graph.allows(self, table: Size, pointers: [Pointer]) -> Bool {
   (every it in pointers {
     it.link.number < @links.size and @has_in(it.target, @links[it.link.number].to_table)
@@ -443,7 +490,7 @@ internal spec fn Graph.allows(self, table: Size, pointers: [Pointer]) -> Bool {
       every earlier in 0..at { pointers[earlier].link != it.link }
     })
     and every number, relation in @links {
-      if relation.from_table == table and relation.is_required {
+      if relation.from_table == table and relation.is_required and not @journal.is_open() {
         any it in pointers { it.link.number == number }
       }
     }

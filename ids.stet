@@ -22,6 +22,9 @@ internal fn LinkId.new(number: Size, stamp: Int) -> LinkId { LinkId { number, st
 // One record's link to another.
 pub data Reference { referrer: RecordId, link: LinkId, target: RecordId }
 
+// A record, and a required link that it lacks.
+pub data Gap { record: RecordId, link: LinkId }
+
 // The names of a catalog's tables and links, in the order of their numbers.
 internal data Names { tables: List<Text> = [], links: List<Text> = [] }
 

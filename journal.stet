@@ -1,6 +1,6 @@
 // What the open transactions have done to a graph, so that it can be undone.
 
-import ./ids { RecordId }
+import ./ids { Gap, RecordId }
 import ./relation { Cut, Relation }
 import ./revision { Revision }
 
@@ -29,6 +29,9 @@ internal type Journal {
   // One for each open transaction. The innermost is last.
   internal readonly savepoints: List<Savepoint> = [],
   changes: List<Change> = [],
+  // Each gap that was let through, so that a commit needn't search the tables. Some may since have
+  // been filled, deleted or undone.
+  internal readonly deferred: Set<Gap> = Set(),
 }
 
 internal fn Journal.new() -> Journal { Journal {} }
@@ -42,6 +45,8 @@ internal fn Journal.begin(edit self, id: Revision, revision: Revision) {
 internal fn Journal.note(edit self, take change: Change) {
   if @is_open() { @changes.push(change) }
 }
+
+internal fn Journal.defer(edit self, gap: Gap) { @deferred.add(gap) }
 
 // An inner transaction's changes stay, since an outer one may still be rolled back.
 internal fn Journal.commit(edit self) {

@@ -21,6 +21,8 @@ pub type Blocked = deletion.Blocked
 pub type Stale = deletion.Stale
 pub type Missing = graph.Missing
 pub type LinkError = graph.LinkError
+pub type Incomplete = graph.Incomplete
+pub type Gap = ids.Gap
 
 // Refers to a record of type T, in the catalog that it came from and in later copies of that. In
 // any other, the record is missing.
@@ -108,7 +110,7 @@ pub fn Catalog.add_link<Tables: Holds<From> + Holds<To>, From: Owned, To: Owned>
 }
 
 // From now on, every record of type From has to have this link. Fails if one already lacks it, or
-// if it's a link that deletions clear.
+// if it's a link that deletions clear. In a transaction, records may lack it until the commit.
 pub fn Catalog.require_link<Tables: Owned, From, To>(edit self, link: Link<From, To>)
     fails LinkError uses Random {
   @check_link(link.id)
@@ -186,17 +188,24 @@ pub fn Catalog.apply(edit self, plan: Plan) fails Stale uses Random {
 
 // Runs the block as one transaction, and returns its result. If the block fails, all that it did to
 // the catalog is undone, and this fails in the same way. Transactions may be nested.
+//
+// Records may lack required links until the outermost block ends. If any still does, the
+// transaction is undone, and fails with Incomplete.
 pub fn Catalog.transaction<Tables: Owned, R: Owned, E>(
   edit self,
-  block: fn(edit Catalog<Tables>) -> R fails E,
-) -> R fails E uses Random {
+  block: fn(edit Catalog<Tables>) -> R fails E | Incomplete,
+) -> R fails E | Incomplete uses Random {
   @begin()
   outcome = block(edit self) catch problem {
     @roll_back()
     fail problem
   }
 
-  @commit()
+  @commit() catch incomplete {
+    @roll_back()
+    fail incomplete
+  }
+
   outcome
 }
 
