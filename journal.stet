@@ -38,6 +38,11 @@ internal fn Journal.new() -> Journal { Journal {} }
 
 internal fn Journal.is_open(self) -> Bool { not @savepoints.is_empty() }
 
+// The innermost transaction's depth and id.
+internal fn Journal.innermost(self) -> (Size, Revision?) {
+  (@savepoints.size, @savepoints.last()?.id)
+}
+
 internal fn Journal.begin(edit self, id: Revision, revision: Revision) {
   @savepoints.push(Savepoint { id, revision, change_count: @changes.size })
 }

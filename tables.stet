@@ -10,6 +10,7 @@ import ./graph { Graph, Pointer }
 import ./ids
 import ./originals { Originals, Step }
 import ./relation { Relation }
+import ./revision { Revision }
 
 pub type RecordId = ids.RecordId
 pub type LinkId = ids.LinkId
@@ -191,16 +192,22 @@ pub fn Catalog.apply(edit self, plan: Plan) fails Stale uses Random {
 //
 // Records may lack required links until the outermost block ends. If any still does, the
 // transaction is undone, and fails with Incomplete.
+//
+// A copy that's made inside a transaction stays inside it. The block may put such a copy back, and
+// this panics if it ends with any other catalog in place.
 pub fn Catalog.transaction<Tables: Owned, R: Owned, E>(
   edit self,
   block: fn(edit Catalog<Tables>) -> R fails E | Incomplete,
 ) -> R fails E | Incomplete uses Random {
   @begin()
+  began = @graph.journal.innermost()
   outcome = block(edit self) catch problem {
+    @check_inside(began)
     @roll_back()
     fail problem
   }
 
+  @check_inside(began)
   @commit() catch incomplete {
     @roll_back()
     fail incomplete
@@ -208,6 +215,9 @@ pub fn Catalog.transaction<Tables: Owned, R: Owned, E>(
 
   outcome
 }
+
+// True inside a transaction's block, and for ever in a copy that was made there.
+pub fn Catalog.is_in_transaction(self) -> Bool { @graph.journal.is_open() }
 
 pub fn Catalog.get<Tables: Holds<T>, T: Owned>(self, id: Id<T>) -> read T? {
   @table<T>().values.get(id.record)
@@ -276,6 +286,14 @@ fn Catalog.commit(edit self) {
 fn Catalog.roll_back(edit self) {
   @graph.roll_back()
   follow_all(edit @tables, @followers, :roll_back)
+}
+
+// A catalog from anywhere else lacks this transaction's journal, so it can be neither checked nor
+// rolled back.
+fn Catalog.check_inside(self, began: (Size, Revision?)) {
+  if @graph.journal.innermost() != began {
+    panic("the catalog was replaced by one from outside its transaction")
+  }
 }
 
 fn Catalog.check_link(self, link: LinkId) {

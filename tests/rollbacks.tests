@@ -1,10 +1,8 @@
 // What a rollback means for plans, links and values that can't be copied.
 
-import runtime
-import sim
 import tables { Catalog, Holds, Link, Plan, Stale, Table }
-import tasks
 import ./businesses { GaveUp }
+import ./panics { expect_panic }
 import ./shop { Customer, Invoice, Order, Shop, sample }
 
 fn roll_back<Tables: Owned, E>(
@@ -19,12 +17,6 @@ fn roll_back<Tables: Owned, E>(
   }) catch _ {}
 
   expect is_finished
-}
-
-fn expect_panic<E: Copy>(message: Str, call: concurrent fn() fails E) {
-  sim.allow_panics(1)
-  expect tasks.isolated(call) fails tasks.StopReport { .. }
-  expect runtime.last_stop()?.message == message
 }
 
 test "beginning and committing don't make a plan stale" {
