@@ -3,8 +3,10 @@
 import clock { FakeRandom }
 import random { Rng }
 import tables {
-  Blocked, Catalog, Holds, Id, Link, LinkTo, Missing, OnDelete, Plan, RecordId, Reference, Stale,
+  Blocked, Catalog, Holds, Id, Incomplete, Link, LinkTo, Missing, OnDelete, Plan, RecordId,
+  Reference, Stale,
 }
+import ./businesses { GaveUp }
 import ./model { Model, Row, Rule }
 import ./shop { Invoice, Order, Shop, deleted_by, empty_shop, reference }
 
@@ -144,9 +146,11 @@ fn Both.insert<Tables: Holds<T>, T: Priced>(
   links = chosen.map(it => it.1)
   is_allowed = chosen.all(it => @model.rows.has(it.2))
     and Set.of(links).size == links.size
-    and @model.rules.all(
-      (link, rule) => links.has(link) or not (rule.is_required and rule.from_table == T.table_name)
-    )
+    and (@model.is_in_transaction
+      or @model.rules.all(
+        (link, rule) => links.has(link)
+          or not (rule.is_required and rule.from_table == T.table_name)
+      ))
 
   cents = @rng.below(1000)
   id = @shop.insert(T.costing(cents), chosen.map(it => it.0)) catch _ {
@@ -329,4 +333,73 @@ test "a catalog agrees with the model when it's also given what other catalogs r
     orders.put_back(Side {})
     invoices.put_back(Side {})
   }
+}
+
+// The preview or the refusal for deleting each record, which shows the order of every inner list.
+fn previews(shop: Catalog<Shop>) -> List<Text> {
+  records = shop.ids<Order>().map(id => id.record) + shop.ids<Invoice>().map(id => id.record)
+  records.map(record => ("{shop.plan_delete_all([record])}") catch e { "{e}" })
+}
+
+// Takes some steps in a transaction, and some of those are transactions too. The model rolls back
+// by putting back a whole copy.
+fn transact(
+  edit both: Both<Shop>,
+  edit orders: Side<Order>,
+  edit invoices: Side<Invoice>,
+  depth: Int,
+) {
+  max_depth 4
+
+  saved = Saved { shop: both.shop, model: both.model, state: both.state, orders, invoices }
+  is_failing = both.rng.chance(0.4)
+  var shop = replace(edit both.shop, empty_shop()), gaps = List<tables.Gap>(), is_undone = false
+  shop.transaction((edit tx) => {
+    swap(edit tx, edit both.shop)
+    both.model.is_in_transaction = true
+    for _ in 0..both.rng.below(8) {
+      if depth < 2 and both.rng.chance(0.15) {
+        transact(edit both, edit orders, edit invoices, depth + 1)
+      } else {
+        take_step(edit both, edit orders, edit invoices)
+      }
+    }
+
+    swap(edit tx, edit both.shop)
+    if is_failing { fail GaveUp {} }
+  }) catch e {
+    is_undone = true
+    if e is Incomplete(refusal) { gaps = refusal.gaps }
+  }
+
+  expect gaps == if depth == 0 and not is_failing { both.model.gaps() } else { [] }
+  expect is_undone == (is_failing or not gaps.is_empty())
+  expect shop.is_in_transaction() == (depth > 0)
+  both.shop = shop
+  both.model.is_in_transaction = depth > 0
+  if is_undone {
+    both.model = saved.model
+    both.state = saved.state
+    orders.put_back(saved.orders)
+    invoices.put_back(saved.invoices)
+    expect previews(both.shop) == previews(saved.shop)
+  }
+
+  both.compare(orders, orders.ids, invoices.ids)
+  both.compare(invoices, orders.ids, invoices.ids)
+}
+
+// Random's answers are generated here, and often repeat, since a rollback mustn't rely on them.
+test "a catalog agrees with the model through nested transactions" (seed: u64) {
+  var both = Both { shop: empty_shop(), rng: random.new(seed) }
+  var orders = Side<Order> {}, invoices = Side<Invoice> {}
+  for _ in 0..20 {
+    take_step(edit both, edit orders, edit invoices)
+    if both.rng.chance(0.3) and both.pick(orders.ids) is some(order) { both.plan([order.record]) }
+    transact(edit both, edit orders, edit invoices, 0)
+    if both.rng.chance(0.3) { both.apply() }
+  }
+
+  // No number was given twice, though many inserts were undone.
+  expect orders.ids.map(id => id.record.number) == List.filled_by(orders.ids.size, at => at + 1)
 }

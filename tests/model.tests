@@ -1,7 +1,7 @@
 // A slow, plain catalog, written from the spec. It borrows the package's ids, but none of its
 // logic.
 
-import tables { LinkId, OnDelete, RecordId, Reference }
+import tables { Gap, LinkId, OnDelete, RecordId, Reference }
 
 pub data Row { table: Text, cents: Int }
 pub data Rule { from_table: Text, on_delete: OnDelete, is_required: Bool = false }
@@ -10,17 +10,34 @@ pub data Model {
   rows: Map<RecordId, Row> = Map(),
   rules: Map<LinkId, Rule> = Map(),
   references: List<Reference> = [],
+  is_in_transaction: Bool = false,
 }
 
-// Whether no link dangles, is set twice, or is required but absent. An edit is allowed if it keeps
-// this true.
+// Whether no link dangles, is set twice, or is required but absent outside a transaction. An edit
+// is allowed if it keeps this true.
 pub fn Model.is_valid(self) -> Bool {
   @references.all(it => @rows.has(it.referrer) and @rows.has(it.target))
     and @rules.all((link, rule) => not (rule.is_required and rule.on_delete == :clear))
-    and @rules.all((link, rule) => @rows.all((record, row) => {
-      count = @references.count(it => it.link == link and it.referrer == record)
-      count == 1 or (count == 0 and not (rule.is_required and rule.from_table == row.table))
-    }))
+    and @rules.all((link, _) => @rows.all((record, _) => @target_count(link, record) <= 1))
+    and (@is_in_transaction or @gaps().is_empty())
+}
+
+fn Model.target_count(self, link: LinkId, record: RecordId) -> Int {
+  @references.count(it => it.link == link and it.referrer == record)
+}
+
+// Both maps keep the order that their entries were added in.
+pub fn Model.gaps(self) -> List<Gap> {
+  var gaps = List<Gap>()
+  for link, rule in @rules {
+    for record, row in @rows {
+      if rule.is_required and rule.from_table == row.table and @target_count(link, record) == 0 {
+        gaps.push(Gap { record, link })
+      }
+    }
+  }
+
+  gaps
 }
 
 pub fn Model.clear(edit self, link: LinkId, referrer: RecordId) {
