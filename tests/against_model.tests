@@ -341,6 +341,31 @@ fn previews(shop: Catalog<Shop>) -> List<Text> {
   records.map(record => ("{shop.plan_delete_all([record])}") catch e { "{e}" })
 }
 
+// Otherwise few runs would have a required link, or a commit that passes with one.
+fn Both.require_and_fill<Tables: Owned, From, To>(
+  edit self,
+  links: [Link<From, To>],
+  referrers: [Id<From>],
+  targets: [Id<To>],
+) {
+  for link in links {
+    if @rng.chance(0.2) {
+      var next = copy @model
+      next.rules[link.id].is_required = true
+      @settle(is_accepted(() => @shop.require_link(link)), true, next)
+    }
+
+    for gap in @model.gaps() {
+      if gap.link != link.id or @rng.chance(0.1) { continue }
+      referrer = copy referrers.first_where(id => id.record == gap.record) else continue
+      target = @pick(targets) else continue
+      var next = copy @model
+      next.references.push(reference(referrer, link, target))
+      @settle(is_accepted(() => @shop.set_link(link, referrer, target)), true, next)
+    }
+  }
+}
+
 // Takes some steps in a transaction, and some of those are transactions too. The model rolls back
 // by putting back a whole copy.
 fn transact(
@@ -363,6 +388,13 @@ fn transact(
       } else {
         take_step(edit both, edit orders, edit invoices)
       }
+    }
+
+    if both.rng.chance(0.6) {
+      both.require_and_fill(orders.to_orders, orders.ids, orders.ids)
+      both.require_and_fill(orders.to_invoices, orders.ids, invoices.ids)
+      both.require_and_fill(invoices.to_orders, invoices.ids, orders.ids)
+      both.require_and_fill(invoices.to_invoices, invoices.ids, invoices.ids)
     }
 
     swap(edit tx, edit both.shop)
@@ -393,6 +425,8 @@ fn transact(
 test "a catalog agrees with the model through nested transactions" (seed: u64) {
   var both = Both { shop: empty_shop(), rng: random.new(seed) }
   var orders = Side<Order> {}, invoices = Side<Invoice> {}
+  both.add_link(edit orders.to_invoices)
+  both.add_link(edit invoices.to_orders)
   for _ in 0..20 {
     take_step(edit both, edit orders, edit invoices)
     if both.rng.chance(0.3) and both.pick(orders.ids) is some(order) { both.plan([order.record]) }
