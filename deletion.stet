@@ -90,6 +90,10 @@ internal fn plan(graph: Graph, roots: [RecordId]) -> Plan fails Missing | Blocke
     every record: RecordId { result.deletes(record) == reached.positions.has(record) }
   }
 
+  claim if succeeds {
+    every it in result.deleted { graph.records.has(it.record) }
+  }
+
   claim if succeeds { result.roots == roots and result.revision == graph.revision }
   claim if succeeds {
     every it: Reference { not (graph.holds_as(it, :block) and reached.breaks(it)) }

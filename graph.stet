@@ -2,7 +2,7 @@
 // are linked.
 
 import ./ids { Gap, LinkId, Names, RecordId, Reference }
-import ./journal { Journal }
+import ./journal { Journal, State }
 import ./relation { Cut, OnDelete, Relation }
 import ./revision { Revision }
 
@@ -18,7 +18,6 @@ internal type Graph {
   last_count: Int = 0,
   internal readonly journal: Journal = Journal(),
 }
-  claim @revision.count <= @last_count
   claim every number, relation in @links { relation.id.number == number }
   // No link points at a missing record, or starts from one.
   claim every relation in @links {
@@ -32,6 +31,27 @@ internal type Graph {
           @journal.is_open() and @journal.deferred.has(Gap { record, link: relation.id })
         }
       }
+    }
+  }
+  // The journal can undo all that's been done, and that leads to a state that keeps these rules.
+  claim @journal.is_at(@state())
+  claim every savepoint in @journal.savepoints { is_sound(savepoint.state, @last_numbers) }
+  claim @revision.count <= @last_count
+  claim every at, savepoint in @journal.savepoints {
+    savepoint.revision.count <= @revision.count and every outer in 0..at {
+      @journal.savepoints[outer].revision.count <= savepoint.revision.count
+    }
+  }
+  // A revision that's out of every rollback's reach never comes back.
+  claim every method {
+    every count: Int {
+      if (old self).has_left(count) { @has_left(count) }
+    }
+  }
+  // A record's number is never free again, even after a rollback.
+  claim every method {
+    every record: RecordId {
+      if was_issued(old @last_numbers, record) { was_issued(@last_numbers, record) }
     }
   }
   // A deleted record never comes back, except by a rollback.
@@ -58,6 +78,9 @@ internal type Graph {
   claim every method except [require_link, roll_back] {
     @links.size >= old @links.size
       and every number, before in old @links { @links[number].is_required == before.is_required }
+  }
+  claim every method except [begin, commit, roll_back] {
+    identical(@journal.savepoints, old @journal.savepoints)
   }
   // Every edit raises the revision, and a refused one changes nothing. Numbering a table isn't an
   // edit, since a user can't see it.
@@ -141,7 +164,7 @@ internal fn Graph.add_link(
   link = LinkId(@links.size, @revision.stamp)
   @names.edit_value((edit names) => names.links.push(name))
   @links.push(Relation(link, from_table, to_table, on_delete))
-  @journal.note(:declared)
+  @journal.note(:declared, @records, @links)
   link
 }
 
@@ -182,6 +205,17 @@ internal fn Graph.require_link(edit self, link: LinkId) fails LinkError {
   relation = @links[link.number]
   if relation.on_delete == :clear { fail LinkError.cleared_on_delete(@names.link(link)) }
   for record in @records {
+    invariant @journal.has_history_of(old @journal)
+    invariant every it: Gap {
+      if (old @journal).deferred.has(it) { @journal.deferred.has(it) }
+    }
+
+    invariant every it in @records {
+      if not _rest.has(it) and it.table == relation.from_table and not relation.targets.has(it) {
+        @journal.is_open() and @journal.deferred.has(Gap { record: it, link })
+      }
+    }
+
     if record.table != relation.from_table or relation.targets.has(record) { continue }
     if not @journal.is_open() { fail LinkError.required(@names.link(link)) }
     @journal.defer(Gap { record, link })
@@ -189,7 +223,7 @@ internal fn Graph.require_link(edit self, link: LinkId) fails LinkError {
 
   if not relation.is_required {
     @links[link.number].is_required = true
-    @journal.note(:required(link.number))
+    @journal.note(:required(link.number), @records, @links)
   }
 
   @revision = Revision.next(edit @last_count)
@@ -254,16 +288,9 @@ internal fn Graph.insert(edit self, table: Size, pointers: [Pointer]) -> RecordI
     @links[pointer.link.number].set(record, pointer.target)
   }
 
-  if @journal.is_open() { defer_gaps(edit @journal, @links, record) }
-  @journal.note(:inserted(record))
+  if @journal.is_open() { @journal.defer_all(record, @links) }
+  @journal.note(:inserted(record), @records, @links)
   record
-}
-
-fn defer_gaps(edit log: Journal, links: [Relation], record: RecordId) {
-  for relation in links {
-    if relation.from_table != record.table or not relation.is_required { continue }
-    if not relation.targets.has(record) { log.defer(Gap { record, link: relation.id }) }
-  }
 }
 
 fn Graph.starts_at(self, link: LinkId, table: Size) -> Bool {
@@ -312,7 +339,7 @@ internal fn Graph.set_link(edit self, link: LinkId, referrer: RecordId, target: 
   var cuts = List<Cut>()
   if @journal.is_open() { @links[link.number].cut(referrer, edit cuts) }
   @links[link.number].set(referrer, target)
-  @journal.note(:relinked(link.number, referrer, cuts))
+  @journal.note(:relinked(link.number, referrer, cuts), @records, @links)
   @revision = Revision.next(edit @last_count)
 }
 
@@ -341,7 +368,7 @@ internal fn Graph.clear_link(edit self, link: LinkId, referrer: RecordId)
     @links[link.number].clear(referrer)
   }
 
-  @journal.note(:relinked(link.number, referrer, cuts))
+  @journal.note(:relinked(link.number, referrer, cuts), @records, @links)
   @revision = Revision.next(edit @last_count)
 }
 
@@ -356,6 +383,7 @@ internal fn Graph.touch(edit self, record: RecordId, table: Size) fails Missing 
 
 // Removes the records, and every reference from or to them.
 internal fn Graph.remove(edit self, take doomed: List<RecordId>) {
+  proved require every record in doomed { @records.has(record) }
   proved require every it: Reference {
     if @holds(it) and doomed.has(it.target) { doomed.has(it.referrer) or @holds_as(it, :clear) }
   }
@@ -409,16 +437,28 @@ internal fn Graph.remove(edit self, take doomed: List<RecordId>) {
     @records.swap_remove(record)
   }
 
-  @journal.note(:removed(doomed, cuts))
+  @journal.note(:removed(doomed, cuts), @records, @links)
   @revision = Revision.next(edit @last_count)
 }
 
 // Opens a transaction, inside any that are open already.
-internal fn Graph.begin(edit self) { @journal.begin(Revision.next(edit @last_count), @revision) }
+internal fn Graph.begin(edit self) {
+  claim @is_unedited(old self)
+  claim (old @journal).is_outside(@journal)
+  claim identical(@journal.began().state, @state()), @journal.began().revision == @revision
+
+  @journal.begin(Revision.next(edit @last_count), @revision, @records, @links)
+}
 
 // Ends the innermost transaction. If this fails, that's still open.
 internal fn Graph.commit(edit self) fails Incomplete {
   require @journal.is_open()
+  claim @is_unedited(old self)
+  claim if succeeds { @journal.is_outside(old @journal) } else { identical(self, old self) }
+  claim fails == (old @journal.savepoints.size == 1 and any gap: Gap { @state().has_gap(gap) })
+  claim if fails Incomplete(refusal) {
+    every gap: Gap { refusal.gaps.has(gap) == @state().has_gap(gap) }
+  }
 
   if @journal.savepoints.size == 1 {
     var gaps = @journal.deferred.keys().filter(gap => @has_gap(gap))
@@ -430,6 +470,8 @@ internal fn Graph.commit(edit self) fails Incomplete {
 }
 
 fn Graph.has_gap(self, gap: Gap) -> Bool {
+  claim result == @state().has_gap(gap)
+
   if not @has_link(gap.link) or not @records.has(gap.record) { return false }
   relation = @links[gap.link.number]
   relation.is_required
@@ -440,6 +482,13 @@ fn Graph.has_gap(self, gap: Gap) -> Bool {
 // Undoes the innermost transaction. The tables keep their numbers, and their last records' too.
 internal fn Graph.roll_back(edit self) {
   require @journal.is_open()
+  spec began = (old @journal).began()
+
+  claim @state().is_same(began.state), @revision == began.revision
+  claim @journal.is_outside(old @journal)
+  claim every count: Int {
+    if began.revision.count < count <= old @last_count { @has_left(count) }
+  }
 
   @revision = @journal.roll_back(edit @records, edit @links)
   if @names.links.size > @links.size {
@@ -474,7 +523,22 @@ internal spec fn Graph.holds_as(self, reference: Reference, on_delete: OnDelete)
   @holds(reference) and @links[reference.link.number].on_delete == on_delete
 }
 
+internal spec fn Graph.state(self) -> State { State { records: @records, links: @links } }
+
 internal spec fn Graph.table_count(self) -> Int { @last_numbers.size }
+
+internal spec fn Graph.is_unedited(self, before: Graph) -> Bool {
+  @revision == before.revision
+    and identical(@records, before.records)
+    and identical(@links, before.links)
+}
+
+// Whether that revision is past, and no open transaction began at it.
+internal spec fn Graph.has_left(self, count: Int) -> Bool {
+  count <= @last_count
+    and count != @revision.count
+    and every savepoint in @journal.savepoints { savepoint.revision.count != count }
+}
 
 spec fn Graph.has_in(self, record: RecordId, table: Size) -> Bool {
   record.table == table and @records.has(record)
@@ -502,4 +566,16 @@ spec fn Graph.has_deleted(self, record: RecordId) -> Bool {
 
 spec fn was_issued(last_numbers: [Int], record: RecordId) -> Bool {
   record.table < last_numbers.size and record.number <= last_numbers[record.table]
+}
+
+// What a graph claims of its records and links, apart from their gaps.
+spec fn is_sound(state: State, last_numbers: [Int]) -> Bool {
+  (every record in state.records { was_issued(last_numbers, record) })
+    and every number, relation in state.links {
+      relation.id.number == number
+        and not (relation.is_required and relation.on_delete == :clear)
+        and every referrer, target in relation.targets {
+          state.records.has(referrer) and state.records.has(target)
+        }
+    }
 }

@@ -47,7 +47,7 @@ fn attempt(edit catalog: Catalog<Project>, change: Edit) -> Bool {
   claim if result {
     catalog.graph.revision.count > old catalog.graph.revision.count
   } else {
-    is_unedited(catalog.graph, old catalog.graph)
+    catalog.graph.is_unedited(old catalog.graph)
   }
 
   match change {
@@ -82,7 +82,7 @@ fn make_call<Tables: Checked + Holds<From> + Holds<To>, From: Owned + Copy, To: 
   claim if succeeds {
     catalog.graph.revision.count > old catalog.graph.revision.count
   } else {
-    is_unedited(catalog.graph, old catalog.graph)
+    catalog.graph.is_unedited(old catalog.graph)
   }
 
   match call {
@@ -292,12 +292,6 @@ spec fn matches_register<T: Owned>(table: Table<T>, graph: Graph) -> Bool {
   every record: RecordId {
     table.values.has(record) == (table.number == record.table and graph.records.has(record))
   }
-}
-
-spec fn is_unedited(graph: Graph, before: Graph) -> Bool {
-  graph.revision == before.revision
-    and identical(graph.records, before.records)
-    and identical(graph.links, before.links)
 }
 
 spec fn keeps_numbers(project: Project, before: Project) -> Bool {

@@ -101,6 +101,13 @@ fn Relation.forget(edit self, record: RecordId) {
 
 // Does what `clear` does, and adds what's needed to undo that to the list.
 internal fn Relation.cut(edit self, referrer: RecordId, edit cuts: List<Cut>) {
+  claim @is_like(old self), not @targets.has(referrer)
+  claim every other: RecordId {
+    other == referrer or @targets.get(other) == (old @targets).get(other)
+  }
+
+  claim @was_cut_into(cuts, old self, old cuts)
+
   target = @targets.get(referrer) else return
   position = @referrers[target].position(referrer) else panic("it's in both indexes")
   cuts.push(Cut { reference: Reference { referrer, link: @id, target }, position })
@@ -110,15 +117,53 @@ internal fn Relation.cut(edit self, referrer: RecordId, edit cuts: List<Cut>) {
 // The same for `forget_all`.
 internal fn Relation.cut_all(edit self, records: [RecordId], edit cuts: List<Cut>) {
   claim @is_without(old self, records)
+  claim @was_cut_into(cuts, old self, old cuts)
 
-  for record in records {
-    if record.table == @from_table { @cut(record, edit cuts) }
-    for referrer in @referrers_of(record) { @cut(referrer, edit cuts) }
+  for done, record in records {
+    invariant @is_without(old self, records[..done])
+    invariant @was_cut_into(cuts, old self, old cuts)
+
+    @cut_record(record, edit cuts)
+  }
+}
+
+fn Relation.cut_record(edit self, record: RecordId, edit cuts: List<Cut>) {
+  claim @is_like(old self)
+  claim every referrer: RecordId {
+    if referrer == record or (old @targets).get(referrer) == record {
+      not @targets.has(referrer)
+    } else {
+      @targets.get(referrer) == (old @targets).get(referrer)
+    }
+  }
+
+  claim @was_cut_into(cuts, old self, old cuts)
+
+  if record.table == @from_table { @cut(record, edit cuts) }
+  referrers = @referrers_of(record)
+  for done, referrer in referrers {
+    invariant @is_like(old self)
+    invariant every other: RecordId {
+      if other == record or referrers[..done].has(other) {
+        not @targets.has(other)
+      } else {
+        @targets.get(other) == (old @targets).get(other)
+      }
+    }
+
+    invariant @was_cut_into(cuts, old self, old cuts)
+
+    @cut(referrer, edit cuts)
   }
 }
 
 // Undoes a cut. Any later ones have to be undone first.
 internal fn Relation.mend(edit self, cut: Cut) {
+  claim @is_like(old self), @targets.get(cut.reference.referrer) == cut.reference.target
+  claim every other: RecordId {
+    other == cut.reference.referrer or @targets.get(other) == (old @targets).get(other)
+  }
+
   @set(cut.reference.referrer, cut.reference.target)
 
   // The cut moved the last referrer into its gap. Removing that one moves this one there.
@@ -147,5 +192,35 @@ internal spec fn Relation.is_without(self, before: Relation, records: [RecordId]
     } else {
       not @targets.has(referrer)
     }
+  }
+}
+
+// Whether the list has gained only references that `before` had, and has every one that's gone.
+internal spec fn Relation.was_cut_into(
+  self,
+  cuts: [Cut],
+  before: Relation,
+  earlier_cuts: [Cut],
+) -> Bool {
+  cuts.size >= earlier_cuts.size
+    and (every at, cut in cuts {
+      if at < earlier_cuts.size {
+        cut == earlier_cuts[at]
+      } else {
+        cut.reference.link == before.id
+          and before.targets.get(cut.reference.referrer) == cut.reference.target
+      }
+    })
+    and every referrer: RecordId {
+      if before.targets.has(referrer) and not @targets.has(referrer) {
+        is_cut(cuts, before.id.number, referrer)
+      }
+    }
+}
+
+// Whether the list has a reference from that record, by the link that has that number.
+internal spec fn is_cut(cuts: [Cut], number: Int, referrer: RecordId) -> Bool {
+  any cut in cuts {
+    cut.reference.link.number == number and cut.reference.referrer == referrer
   }
 }

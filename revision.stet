@@ -11,6 +11,8 @@ Revision is Equal
 internal fn Revision.new() -> Revision { Revision {} }
 
 internal fn Revision.next(edit last_count: Int) -> Revision {
+  claim result.count == last_count == old last_count + 1
+
   last_count += 1
   Revision { count: last_count, stamp: Random.below(stamp_count) }
 }
