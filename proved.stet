@@ -1,7 +1,11 @@
 // This file is only here for its proofs, which are about several calls of the public methods. The
 // package's users can't import it.
 
-import ./graph { Graph, Pointer }
+part proofs/transactions
+
+import ./graph { Graph, Incomplete, Pointer }
+import ./ids { Gap }
+import ./originals { Step }
 import ./tables {
   Catalog, Deletion, Holds, Id, Link, LinkTo, OnDelete, Plan, RecordId, Reference, Table,
 }
@@ -36,18 +40,21 @@ pub type Edit =
   | person_to_task(Call<Person, Task>)
   | person_to_person(Call<Person, Person>)
   | apply(Plan)
+  | transaction(List<Edit>, Ending)
 
-// Returns false if the edit is refused.
+pub type Ending = normal | failure
+pub data GaveUp {}
+
+// Returns false if the edit is refused, or is a transaction that leaves no edit behind.
 fn attempt(edit catalog: Catalog<Project>, change: Edit) -> Bool {
   claim if is_in_step(old catalog) { is_in_step(catalog) }
   claim if is_in_step(old catalog) { keeps_numbers(catalog.tables, old catalog.tables) }
-
+  claim if is_in_step(old catalog) { keeps_originals(catalog, old catalog) }
   claim keeps_links(catalog.graph, old catalog.graph)
-
   claim if result {
     catalog.graph.revision.count > old catalog.graph.revision.count
   } else {
-    catalog.graph.is_unedited(old catalog.graph)
+    is_restored(catalog.graph, old catalog.graph)
   }
 
   match change {
@@ -56,6 +63,10 @@ fn attempt(edit catalog: Catalog<Project>, change: Edit) -> Bool {
     :person_to_task(call) => make_call(edit catalog, call)
     :person_to_person(call) => make_call(edit catalog, call)
     :apply(plan) => apply_plan(edit catalog, plan)
+    :transaction(changes, ending) => {
+      var ended = copy catalog
+      return transact(edit catalog, changes, ending, edit ended)
+    }
   } catch _ {
     return false
   }
@@ -63,14 +74,109 @@ fn attempt(edit catalog: Catalog<Project>, change: Edit) -> Bool {
   true
 }
 
-// Lets `make_call` claim this of a Project. Left to `attempt`, all the calls would be searched at
+// Returns whether any of them was accepted.
+fn attempt_all(edit catalog: Catalog<Project>, changes: [Edit]) -> Bool {
+  claim if is_in_step(old catalog) { is_in_step(catalog) }
+  claim if is_in_step(old catalog) { keeps_numbers(catalog.tables, old catalog.tables) }
+  claim if is_in_step(old catalog) { keeps_originals(catalog, old catalog) }
+  claim keeps_links(catalog.graph, old catalog.graph)
+  claim if result {
+    catalog.graph.revision.count > old catalog.graph.revision.count
+  } else {
+    is_restored(catalog.graph, old catalog.graph)
+  }
+
+  var is_edited = false
+  for change in changes {
+    invariant if is_in_step(old catalog) { is_in_step(catalog) }
+    invariant if is_in_step(old catalog) { keeps_numbers(catalog.tables, old catalog.tables) }
+    invariant if is_in_step(old catalog) { keeps_originals(catalog, old catalog) }
+    invariant keeps_links(catalog.graph, old catalog.graph)
+    invariant if is_edited {
+      catalog.graph.revision.count > old catalog.graph.revision.count
+    } else {
+      is_restored(catalog.graph, old catalog.graph)
+    }
+
+    if attempt(edit catalog, change) { is_edited = true }
+  }
+
+  is_edited
+}
+
+// Attempts the edits in one transaction, and returns whether any of them was accepted. `ended` gets
+// what the catalog was when the block ended.
+pub fn transact(
+  edit catalog: Catalog<Project>,
+  changes: [Edit],
+  ending: Ending,
+  edit ended: Catalog<Project>,
+) -> Bool {
+  // A transaction that fails leaves every record, value, link and requirement as it was.
+  claim if fails { is_restored(catalog.graph, old catalog.graph) }
+  claim if fails and is_in_step(old catalog) { has_same_values(catalog, old catalog) }
+
+  // One that commits keeps all that its block did.
+  claim if succeeds { catalog.graph.is_unedited(ended.graph) }
+  claim if succeeds and is_in_step(old catalog) { has_same_values(catalog, ended) }
+
+  // It fails only if its block does, or if it's the outermost and a required link is lacking.
+  claim (fails GaveUp) == (ending == :failure)
+  claim (fails Incomplete)
+    == (ending == :normal
+      and not (old catalog).is_in_transaction()
+      and any gap: Gap { ended.graph.state().has_gap(gap) })
+  claim if fails Incomplete(refusal) {
+    every gap: Gap { refusal.gaps.has(gap) == ended.graph.state().has_gap(gap) }
+  }
+
+  // The rest is what `attempt` claims of every edit.
+  claim if is_in_step(old catalog) { is_in_step(catalog) }
+  claim if is_in_step(old catalog) { keeps_numbers(catalog.tables, old catalog.tables) }
+  claim if is_in_step(old catalog) { keeps_originals(catalog, old catalog) }
+  claim keeps_links(catalog.graph, old catalog.graph)
+  claim if succeeds {
+    if result {
+      catalog.graph.revision.count > old catalog.graph.revision.count
+    } else {
+      is_restored(catalog.graph, old catalog.graph)
+    }
+  }
+
+  spec start = catalog
+  spec var began = catalog
+  is_edited = catalog.transaction((edit tx) => {
+    spec began = tx
+    prove identical(tx.tables, after_step(start.tables, start.followers, :begin))
+    proof beginning_stays_in_step(start, tx)
+    is_any_accepted = attempt_all(edit tx, changes)
+    ended = copy tx
+    if ending == :failure { fail GaveUp {} }
+    is_any_accepted
+  }) catch problem {
+    prove identical(catalog.tables, after_step(ended.tables, ended.followers, :roll_back))
+    proof rollback_restores_values(start, began, ended, catalog)
+    fail problem
+  }
+
+  prove identical(catalog.tables, after_step(ended.tables, ended.followers, :commit))
+  proof commit_keeps_values(start, began, ended, catalog)
+  is_edited
+}
+
+// Lets `make_call` claim these of a Project. Left to `attempt`, all the calls would be searched at
 // once, which takes minutes.
 trait Checked: Owned {
   spec in_step(catalog: Catalog<Self>) -> Bool
+  spec can_undo(catalog: Catalog<Self>, before: Catalog<Self>) -> Bool
 }
 
 Project is Checked {
   spec fn in_step(catalog: Catalog<Project>) -> Bool { is_in_step(catalog) }
+
+  spec fn can_undo(catalog: Catalog<Project>, before: Catalog<Project>) -> Bool {
+    keeps_originals(catalog, before)
+  }
 }
 
 fn make_call<Tables: Checked + Holds<From> + Holds<To>, From: Owned + Copy, To: Owned>(
@@ -78,6 +184,7 @@ fn make_call<Tables: Checked + Holds<From> + Holds<To>, From: Owned + Copy, To: 
   call: Call<From, To>,
 ) {
   claim if Tables.in_step(old catalog) { Tables.in_step(catalog) }
+  claim if Tables.in_step(old catalog) { Tables.can_undo(catalog, old catalog) }
   claim keeps_links(catalog.graph, old catalog.graph)
   claim if succeeds {
     catalog.graph.revision.count > old catalog.graph.revision.count
@@ -235,6 +342,7 @@ pub fn call_on_task(edit catalog: Catalog<Project>, call: Call<Task, Person>) {
 pub fn apply_plan(edit catalog: Catalog<Project>, plan: Plan) {
   claim if is_in_step(old catalog) { is_in_step(catalog) }
   claim if is_in_step(old catalog) { keeps_numbers(catalog.tables, old catalog.tables) }
+  claim if is_in_step(old catalog) { keeps_originals(catalog, old catalog) }
   claim keeps_links(catalog.graph, old catalog.graph)
   claim if is_in_step(old catalog) and succeeds {
     lost_just<Project, Task>(catalog, old catalog, plan)
@@ -262,6 +370,10 @@ fn without_values(
       and is_without(result.people, project.people, deleted)
   }
 
+  claim if is_enrolled(project, removers) {
+    keeps_levels(result.tasks, project.tasks) and keeps_levels(result.people, project.people)
+  }
+
   var rest = copy project
   tables.remove_values(edit rest, removers, deleted)
   rest
@@ -274,6 +386,8 @@ spec fn is_in_step(catalog: Catalog<Project>) -> Bool {
     and matches_register(catalog.tables.people, catalog.graph)
     and catalog.removers.size == catalog.graph.table_count()
     and is_enrolled(catalog.tables, catalog.removers)
+    and catalog.followers.size == catalog.graph.table_count()
+    and is_followed(catalog.tables, catalog.followers)
 }
 
 // Whether each number belongs to just one table, and finds that table's remover.
@@ -288,10 +402,50 @@ spec fn is_enrolled(project: Project, removers: [fn(edit Project, RecordId)]) ->
     }
 }
 
+// The same for each table's follower.
+spec fn is_followed(project: Project, followers: [fn(edit Project, Step)]) -> Bool {
+  (if project.tasks.number is some(number) {
+    number < followers.size and project.people.number != number
+  })
+    and (if project.people.number is some(number) { number < followers.size })
+    and every number, follower in followers {
+      (project.tasks.number == number and follower == tables.follower_of<Project, Task>())
+        or (project.people.number == number and follower == tables.follower_of<Project, Person>())
+    }
+}
+
 spec fn matches_register<T: Owned>(table: Table<T>, graph: Graph) -> Bool {
-  every record: RecordId {
-    table.values.has(record) == (table.number == record.table and graph.records.has(record))
-  }
+  table.originals.levels.size
+      == (if table.number is none { 0 } else { graph.journal.savepoints.size })
+    and every record: RecordId {
+      table.values.has(record) == (table.number == record.table and graph.records.has(record))
+    }
+}
+
+spec fn is_restored(graph: Graph, before: Graph) -> Bool {
+  graph.revision == before.revision and graph.state().is_same(before.state())
+}
+
+spec fn has_same_values(catalog: Catalog<Project>, before: Catalog<Project>) -> Bool {
+  (every id: Id<Task> { identical(catalog.get(id), before.get(id)) })
+    and every id: Id<Person> { identical(catalog.get(id), before.get(id)) }
+}
+
+// Whether each open transaction can still bring back the values that it began with.
+spec fn keeps_originals(catalog: Catalog<Project>, before: Catalog<Project>) -> Bool {
+  restores_like(catalog.tables.tasks, before.tables.tasks, before.graph.journal.savepoints.size)
+    and restores_like(
+      catalog.tables.people, before.tables.people, before.graph.journal.savepoints.size,
+    )
+}
+
+spec fn keeps_levels<T: Owned>(table: Table<T>, before: Table<T>) -> Bool {
+  table.originals.levels.size == before.originals.levels.size
+    and restores_like(table, before, before.originals.levels.size)
+}
+
+spec fn restores_like<T: Owned>(table: Table<T>, before: Table<T>, depth: Int) -> Bool {
+  table.originals.restores_like(table.values, before.originals, before.values, depth)
 }
 
 spec fn keeps_numbers(project: Project, before: Project) -> Bool {
@@ -299,12 +453,15 @@ spec fn keeps_numbers(project: Project, before: Project) -> Bool {
     and (before.people.number is none or project.people.number == before.people.number)
 }
 
+// Whether it still has the same links, and the same transactions open.
 spec fn keeps_links(graph: Graph, before: Graph) -> Bool {
-  graph.links.size >= before.links.size and every number, link in before.links {
-    graph.links[number].id == link.id
-      and graph.links[number].from_table == link.from_table
-      and graph.links[number].to_table == link.to_table
-  }
+  identical(graph.journal.savepoints, before.journal.savepoints)
+    and graph.links.size >= before.links.size
+    and every number, link in before.links {
+      graph.links[number].id == link.id
+        and graph.links[number].from_table == link.from_table
+        and graph.links[number].to_table == link.to_table
+    }
 }
 
 spec fn finds_values<Tables: Holds<From> + Holds<To>, From: Owned, To: Owned>(

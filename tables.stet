@@ -56,6 +56,9 @@ pub type Table<T: Owned> {
   // Shows whether an edit through a `Holds` line arrived here.
   edit_count: Int = 0,
 }
+  claim if @copier is some(copier) {
+    every value: T { identical(copier(value), value) }
+  }
 
 // The name is used in messages.
 pub fn Table.new<T: Owned + Copy>(take name: Text) -> Table<T> {
@@ -315,7 +318,7 @@ fn Catalog.enroll<Tables: Holds<T>, T: Owned>(edit self) -> Size {
   number = @graph.add_table(@tables.table().name)
   edit_checked<Tables, T>(edit @tables, (edit table) => {
     table.number = number
-    for _ in 0..@graph.journal.savepoints.size { table.originals.follow(:begin, edit table.values) }
+    table.originals.begin_all(@graph.journal.savepoints.size)
   })
 
   @removers.push(remover_of<Tables, T>())
