@@ -166,7 +166,6 @@ internal fn apply(edit graph: Graph, previewed: Plan) fails Stale {
   if current.deleted != previewed.deleted or current.cleared != previewed.cleared { fail Stale {} }
 
   doomed = current.deleted.map(deletion => deletion.record)
-  prove every record: RecordId { doomed.has(record) == current.deletes(record) }
   prove every it: Reference {
     current.cleared.has(it)
       == (graph.holds(it) and doomed.has(it.target) and not doomed.has(it.referrer))

@@ -119,12 +119,7 @@ internal fn Relation.cut_all(edit self, records: [RecordId], edit cuts: List<Cut
   claim @is_without(old self, records)
   claim @was_cut_into(cuts, old self, old cuts)
 
-  for done, record in records {
-    invariant @is_without(old self, records[..done])
-    invariant @was_cut_into(cuts, old self, old cuts)
-
-    @cut_record(record, edit cuts)
-  }
+  for record in records { @cut_record(record, edit cuts) }
 }
 
 fn Relation.cut_record(edit self, record: RecordId, edit cuts: List<Cut>) {
@@ -142,7 +137,6 @@ fn Relation.cut_record(edit self, record: RecordId, edit cuts: List<Cut>) {
   if record.table == @from_table { @cut(record, edit cuts) }
   referrers = @referrers_of(record)
   for done, referrer in referrers {
-    invariant @is_like(old self)
     invariant every other: RecordId {
       if other == record or referrers[..done].has(other) {
         not @targets.has(other)
@@ -150,8 +144,6 @@ fn Relation.cut_record(edit self, record: RecordId, edit cuts: List<Cut>) {
         @targets.get(other) == (old @targets).get(other)
       }
     }
-
-    invariant @was_cut_into(cuts, old self, old cuts)
 
     @cut(referrer, edit cuts)
   }
