@@ -1,6 +1,6 @@
 // A transaction's cost has to follow what it touches, and not the size of the tables.
 
-import tables { Catalog, Holds, Id, Incomplete, Link, Table }
+import tables { Catalog, Holds, Id, Incomplete, Link, LinkTo, Table }
 
 const customer_count = 50_000
 const transaction_count = 10_000
@@ -8,11 +8,13 @@ const transaction_count = 10_000
 data Customer { visits: List<Int> = [] }
 data Order {}
 data Line {}
+data Product {}
 
 data Books {
   customers: Table<Customer> = Table.new("customers"),
   orders: Table<Order> = Table.new("orders"),
   lines: Table<Line> = Table.new("lines"),
+  products: Table<Product> = Table.new("products"),
 }
 
 Books is Holds<Customer> {
@@ -30,12 +32,20 @@ Books is Holds<Line> {
   fn edit_table(edit self, change: fn(edit Table<Line>)) { change(edit @lines) }
 }
 
-data Links { placed_by: Link<Order, Customer>, part_of: Link<Line, Order> }
+Books is Holds<Product> {
+  fn table(self) -> read Table<Product> { @products }
+  fn edit_table(edit self, change: fn(edit Table<Product>)) { change(edit @products) }
+}
+
+// Every line is of one product, so each rollback also mends a very long list of referrers.
+data Links { placed_by: Link<Order, Customer>, part_of: Link<Line, Order>, of_tea: LinkTo<Line> }
 data GaveUp {}
 
 fn place_order(edit shop: Catalog<Books>, links: Links, customer: Id<Customer>) {
   order = shop.insert(Order {}, [links.placed_by.to(customer)])
-  for _ in 0..4 { _ = shop.insert(Line {}, [links.part_of.to(order)]) }
+  for _ in 0..4 {
+    _ = shop.insert(Line {}, [links.part_of.to(order), links.of_tea])
+  }
 }
 
 fn check_counts(shop: Catalog<Books>, expected: (Int, Int, Int)) {
@@ -112,8 +122,11 @@ fn grow_one_value(edit shop: Catalog<Books>) {
 fn main() {
   var shop = Catalog.new(Books {})
   placed_by = shop.add_link<Order, Customer>("placed by", :cascade)
-  links = Links { placed_by, part_of: shop.add_link<Line, Order>("part of", :cascade) }
-  shop.require_link(links.part_of)
+  part_of = shop.add_link<Line, Order>("part of", :cascade)
+  of_product = shop.add_link<Line, Product>("of product", :block)
+  _ = shop.add_link<Customer, Customer>("referred by", :clear)
+  shop.require_link(part_of)
+  links = Links { placed_by, part_of, of_tea: of_product.to(shop.insert(Product {})) }
   for _ in 0..customer_count {
     customer = shop.insert(Customer {})
     for _ in 0..4 { place_order(edit shop, links, customer) }
