@@ -1,5 +1,5 @@
 # tables
-Typed in-memory tables joined by declared links, with the reference checks that a database would give you. Deleting a record cascades, clears links or is refused, and you can preview the whole effect first. Links may form circles.
+Typed in-memory tables joined by declared links, with the reference checks that a database would give you. Deleting a record cascades, clears links or is refused, and you can preview the whole effect first. Links may form circles, and several edits can be made as one transaction.
 
 Add it to a Stet project with `stet add PATH/TO/THIS/FOLDER shop/tables`, where `shop` is any scope you like. Below its entry in your package.stet, write `may use Random`. Each edit draws a number, so that plans and ids can tell two copies of a catalog apart.
 
@@ -74,45 +74,76 @@ The catalog keeps each link beside its record. An `Id` in one of your own fields
 | `plan_delete(id)` | Returns a `Plan`, and changes nothing. | `Missing`, `Blocked` |
 | `plan_delete_all([id.record, …])` | Plans one deletion of several records, from any tables. | `Missing`, `Blocked` |
 | `apply(plan)` | Does what the plan lists. | `Stale` |
+| `transaction((edit tx) => …)` | Runs the block, whole or not at all, and returns its result. | `Incomplete`, or what the block fails with |
+| `is_in_transaction()` | Says whether one is open. | |
 | `id_of<T>(record)` | Gives a type to a `RecordId` from a plan or a refusal. | |
 
 A `Plan` has the lists `deleted` and `cleared`. A `Blocked` has the `blocker()`, and the `chain` of references that leads to it. Both print as text, as the other failures do.
 
 A deletion takes time in proportion to the references that it reaches, plus its records times the number of declared links. It doesn't depend on the size of the tables. Building a million linked records and deleting them all takes one or two seconds, and about 500 MB.
 
-## Undoing
-To undo edits, keep `saved = copy shop`, and put it back with `shop = saved`. A plan that was made after any of the undone edits is then stale. An id that one of them returned is missing, like a deleted record's. A link that one of them declared can't be used again, and panics.
+## Transactions
+Outside a transaction, each call commits by itself. Here every department requires a leader and every employee a department, so the first of each have to go in together:
+```stet
+sales = firm.transaction((edit tx) => {
+  department = tx.insert(Department { name: "Sales" })
+  ann = tx.insert(Employee { name: "Ann" }, [works_in.to(department)])
+  tx.set_link(led_by, department, ann)
+  department
+})
+```
+`tx` is the catalog itself, so it has every method, and you can pass it to any helper that takes one.
 
-A test that has parameters gets generated answers from `Random`, which often repeat. If it puts copies back or has several catalogs, give it `with Random = FakeRandom.new()`.
+- **If the block fails,** the transaction is rolled back, and fails in the same way. Deleted records come back with their ids, values and links, and every other edit is undone. An id that was undone is missing, and its number isn't used again. A link that was undone panics. A refused call that the block catches changes nothing.
+- **Required links are checked at commit,** and every other refusal is immediate. If any record lacks one, the transaction is rolled back and fails with `Incomplete`. Its `gaps` each have a `record` and a `link`, in the order that the links were declared and then oldest record first. Without the `set_link` above, it prints `can't commit without the required links: departments #1 lacks "led by"`.
+- **Transactions nest.** An inner rollback undoes only the inner edits, and an outer one undoes them all. Only the outermost commit checks required links.
+- **Plans** work inside. Beginning and committing don't make one stale. A rollback makes the plans from before the transaction good again, and leaves stale any that were made after an edit that it undid.
+- **Time and memory** follow what the transaction touches, plus a little for each table. An updated value is copied once. Only `require_link` looks through the catalog's records. On a million records, 10,000 transactions of 26 records each take less than twice as long as the same edits outside.
+
+There are two limits.
+- **A copy made inside a transaction stays inside that transaction.** The block may put it back, and the commit or the rollback then works as usual. If the block ends with any other catalog in place, such as a copy from before it began, `transaction` panics. A copy that you keep afterward never commits, so its required links are never checked, and its `is_in_transaction()` stays true. Don't put one back as your catalog: take copies for undo outside transactions.
+- **A value that can't be copied can't be updated inside a transaction,** and `update` panics if you try. Make such a table with `Table.new_unique("name")`, since `Table.new` needs a type that can be copied. Its records can still be inserted, linked and deleted in a transaction, and updated outside one.
+
+## Undoing
+To undo edits that have committed, keep `saved = copy shop`, and put it back with `shop = saved`. A plan that was made after any of the undone edits is then stale. An id that one of them returned is missing, like a deleted record's. A link that one of them declared can't be used again, and panics.
+
+A test that has parameters gets generated answers from `Random`, which often repeat. If it puts copies back, has several catalogs or keeps a link that was rolled back, give it `with Random = FakeRandom.new()`.
 
 ## What's proved
 All of these are for calls that return.
 
 **Of every catalog's register of records and links:**
-- No link points at a missing record, and no record lacks a required link.
-- An insert is accepted exactly when its targets exist, no link is given twice and no required link is left out. The new record has just the links that it was given.
-- A link can be required exactly when its rule isn't `:clear` and every record has it. Setting or clearing a link is accepted exactly when its records exist and no required link would be lost, and changes no other link.
+- No link points at a missing record, even inside a transaction. Outside one, no record lacks a required link.
+- An insert is accepted exactly when its targets exist, no link is given twice and, outside a transaction, no required link is left out. The new record has just the links that it was given.
+- A link can be required exactly when its rule isn't `:clear` and, outside a transaction, every record has it. Setting or clearing a link is accepted exactly when its records exist and, outside a transaction, no required link would be lost, and changes no other link.
 - A plan deletes the records that were asked for and all that cascade from them, and nothing else. Planning always ends, whatever circles there are.
 - A deletion is refused exactly when a record that was asked for is missing, or one that would survive has a blocking link to one that wouldn't. A `Blocked` has a real chain, from a record that was asked for to such a survivor.
-- Applying a plan removes just the records and links that it lists, along with those records' own links. A survivor only loses links whose rule is `:clear`. No other edit removes a record.
+- Applying a plan removes just the records and links that it lists, along with those records' own links. A survivor only loses links whose rule is `:clear`. No other edit removes a record, though a rollback removes those that it undoes.
 - Each edit draws a random 63-bit stamp, and a plan is rejected unless the catalog has the stamp and the count of edits that it was made at. So a copy that was edited differently can accept it only if two draws were equal, and even then it does just what it lists. `Random` is trusted to draw evenly.
-- A new record never gets the id of one that its catalog has deleted. It gets one from another catalog, or from an edit that was undone, only if the two edits' stamps agree in 32 bits, which is a chance of one in four billion. For a new link, all 63 bits have to agree.
+- A rollback restores just the records, links and requirements that its transaction began with, and the stamp and count that plans go by. Short of putting back a copy, the count of an edit that it undid never comes back, so a plan from there stays stale, whatever `Random` draws.
+- A commit is refused exactly when it's the outermost and a record lacks a required link, and it lists just those records and links. Beginning and committing change no record or link, and no plan's standing.
+- A new record never gets the id or the number of one that its catalog has deleted or rolled back. It gets an id from another catalog, or from an edit that a copy undid, only if the two edits' stamps agree in 32 bits, which is a chance of one in four billion. For a new link, all 63 bits have to agree.
 
-**Of the public methods,** on a catalog of two tables, in proved.stet. Your tables run the same generic code, but these aren't proved again for them.
+**Of the public methods,** on a catalog of two tables, in proved.stet. Your tables run the same generic code, but these aren't proved again for them. The edits include transactions, nested to any depth, whose blocks make any calls but don't replace the catalog.
 - After any edits, the tables hold a value for just the records in the register.
 - `get` and `has` find every record that `target` or `referrers` returns, for any link that the catalog declared.
 - `apply` removes the values that its plan lists, and leaves every other as it was.
 - A valid `insert` is accepted, and stores its value with just the links that it was given. An `insert` or an `update` changes no other value, and an edit of links changes none. (These are proved for calls on the first table.)
+- A transaction that fails leaves every record, value, link and requirement as it was, and one that commits keeps all that its block did. It fails only if its block does, or its commit is refused.
 - A plan is rejected if an edit has been accepted since it was made and not undone, and is accepted if it's applied at once. A refused edit changes no record or link of the register.
 
 ## What's only tested
-- That the other typed methods pass on the right ids and links, and what `ids` and `id_of` return. Long random runs are compared with a plain model, and some of them put copies back or use other catalogs' ids.
+- That the other typed methods pass on the right ids and links, and what `ids` and `id_of` return. Long random runs are compared with a plain model, and some of them put copies back, use other catalogs' ids or nest transactions.
 - That a plan lists each cleared link once and the nearest records first, and that a refusal's chain is a shortest one.
-- That `ids` and `referrers` list the oldest record first.
+- That `ids` and `referrers` list the oldest record first, and the order of a refused commit's `gaps`.
+- That a rollback restores the order in which plans list records, which an earlier plan needs in order to be accepted again.
+- That a transaction passes on its block's own result or failure, and what putting a copy back inside one does.
 - The wording of previews and failures.
-- How long a deletion takes. test/large.stet deletes a million records as a tree, as a circle and one by one.
+- How long a deletion or a transaction takes. test/large.stet deletes a million records as a tree, as a circle and one by one, and test/large_transactions.stet runs small and large transactions on a million.
 
 ## What's checked at run time
 Each method that takes a link checks that it was declared in this catalog, and panics if not.
+
+Each transaction checks that its block ends with that transaction's catalog in place, and panics if not.
 
 Each edit of a table checks that its `Holds` line calls `change` once, on the table that `table` returns, and panics if not. A line is still trusted to do nothing else.
