@@ -16,8 +16,11 @@ pub data Deletion { record: RecordId, cause: Reference? }
 pub type Plan {
   // The records that were asked for, and then those that cascade from them, nearest first.
   pub readonly deleted: List<Deletion>,
-  // The links that are cleared, in records that survive.
+  // The links that are cleared by their own rule, in records that survive.
   pub readonly cleared: List<Reference>,
+  // The survivors' blocking links, which are cleared too. Only a forced plan has any. Those that
+  // point nearest to a record that was asked for come first.
+  pub readonly blocking: List<Reference>,
   roots: List<RecordId>,
   revision: Revision,
   names: Frozen<Names>,
@@ -32,7 +35,8 @@ Plan is Shown {
     })
 
     clears = @cleared.map(reference => "clear the link of {@names.reference(reference)}")
-    if deletions.is_empty() { "delete nothing" } else { (deletions + clears).join("\n") }
+    forced = @blocking.map(reference => "clear the blocking link of {@names.reference(reference)}")
+    if deletions.is_empty() { "delete nothing" } else { (deletions + clears + forced).join("\n") }
   }
 }
 
@@ -95,6 +99,7 @@ internal fn plan(graph: Graph, roots: [RecordId]) -> Plan fails Missing | Blocke
   }
 
   claim if succeeds { result.roots == roots and result.revision == graph.revision }
+  claim if succeeds { result.blocking.is_empty() }
   claim if succeeds {
     every it: Reference { not (graph.holds_as(it, :block) and reached.breaks(it)) }
   }
@@ -118,8 +123,42 @@ internal fn plan(graph: Graph, roots: [RecordId]) -> Plan fails Missing | Blocke
     fail Blocked { chain: doomed.chain_to(nearest), names: graph.names }
   }
 
-  cleared = doomed.broken_references(graph, :clear)
-  Plan { deleted: doomed.deletions, cleared, roots, revision: graph.revision, names: graph.names }
+  doomed.into_plan(graph, roots, [])
+}
+
+// Lists the links that would block the deletion, where `plan` refuses it.
+internal fn plan_forced(graph: Graph, roots: [RecordId]) -> Plan fails Missing {
+  spec reached = follow_cascades(graph, roots)
+
+  claim terminates
+  claim fails == any root in roots { not graph.records.has(root) }
+  claim if succeeds { result.deleted == reached.deletions }
+  claim if succeeds {
+    every record: RecordId { result.deletes(record) == reached.positions.has(record) }
+  }
+
+  claim if succeeds {
+    every it in result.deleted { graph.records.has(it.record) }
+  }
+
+  claim if succeeds { result.roots == roots and result.revision == graph.revision }
+  claim if succeeds {
+    every it: Reference {
+      result.cleared.has(it) == (graph.holds_as(it, :clear) and reached.breaks(it))
+    }
+  }
+
+  claim if succeeds {
+    every it: Reference {
+      result.blocking.has(it) == (graph.holds_as(it, :block) and reached.breaks(it))
+    }
+  }
+
+  for root in roots { graph.check_exists(root, root.table) }
+
+  doomed = follow_cascades(graph, roots)
+  blocking = doomed.broken_references(graph, :block)
+  doomed.into_plan(graph, roots, blocking)
 }
 
 internal fn apply(edit graph: Graph, previewed: Plan) fails Stale {
@@ -220,6 +259,23 @@ fn follow_cascades(graph: Graph, roots: [RecordId]) -> Doomed {
   }
 
   doomed
+}
+
+fn Doomed.into_plan(
+  take self,
+  graph: Graph,
+  roots: [RecordId],
+  take blocking: List<Reference>,
+) -> Plan {
+  cleared = @broken_references(graph, :clear)
+  Plan {
+    deleted: @deletions,
+    cleared,
+    blocking,
+    roots,
+    revision: graph.revision,
+    names: graph.names,
+  }
 }
 
 fn Doomed.spares(self, record: RecordId) -> Bool { not @positions.has(record) }

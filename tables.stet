@@ -184,6 +184,17 @@ pub fn Catalog.plan_delete_all(self, records: [RecordId]) -> Plan fails Missing 
   deletion.plan(@graph, records)
 }
 
+// Plans a deletion that no link can block. A survivor's blocking link is cleared instead, and the
+// plan lists it in `blocking`.
+pub fn Catalog.plan_forced_delete<Tables: Owned, T>(self, id: Id<T>) -> Plan fails Missing {
+  @plan_forced_delete_all([id.record])
+}
+
+// The same for several records, from any tables.
+pub fn Catalog.plan_forced_delete_all(self, records: [RecordId]) -> Plan fails Missing {
+  deletion.plan_forced(@graph, records)
+}
+
 // Does all that the plan lists, or fails if the catalog has been edited since the plan was made.
 pub fn Catalog.apply(edit self, plan: Plan) fails Stale uses Random {
   deletion.apply(edit @graph, plan)

@@ -1,9 +1,4 @@
-import ./shop { Customer, Invoice, Order, empty_shop, sample }
-
-fn message_of<E: Shown>(call: fn() fails E) -> Text {
-  call() catch e { return "{e}" }
-  panic("the call didn't fail")
-}
+import ./shop { Customer, Invoice, Order, empty_shop, message_of, sample }
 
 test "a plan prints as its preview" {
   s = sample()

@@ -56,3 +56,8 @@ pub fn reference<From, To>(referrer: Id<From>, link: Link<From, To>, target: Id<
 }
 
 pub fn deleted_by(plan: Plan) -> List<RecordId> { plan.deleted.map(deletion => deletion.record) }
+
+pub fn message_of<E: Shown>(call: fn() fails E) -> Text {
+  call() catch e { return "{e}" }
+  panic("the call didn't fail")
+}
