@@ -3,7 +3,7 @@
 // Planning follows every cascade before it looks at any other link. Deciding on the way would let a
 // record block a deletion that's about to reach it by a longer path.
 
-import ./graph { Graph, Missing }
+import ./graph { Graph, LinkError, Missing }
 import ./ids { Names, RecordId, Reference }
 import ./relation { OnDelete }
 import ./revision { Revision }
@@ -161,10 +161,14 @@ internal fn plan_forced(graph: Graph, roots: [RecordId]) -> Plan fails Missing {
   doomed.into_plan(graph, roots, blocking)
 }
 
-internal fn apply(edit graph: Graph, previewed: Plan) fails Stale {
-  claim if previewed.revision != old graph.revision { fails }
+internal fn apply(edit graph: Graph, previewed: Plan) fails Stale | LinkError {
+  claim if previewed.revision != old graph.revision { fails Stale }
   claim if plan(old graph, previewed.roots) returns fresh and identical(fresh, previewed) {
     succeeds
+  }
+
+  claim if plan_forced(old graph, previewed.roots) returns fresh and identical(fresh, previewed) {
+    if (old graph).can_clear(previewed.blocking) { succeeds } else { fails LinkError }
   }
 
   claim if fails {
@@ -186,31 +190,39 @@ internal fn apply(edit graph: Graph, previewed: Plan) fails Stale {
       graph.holds(it)
         == ((old graph).holds(it)
           and not previewed.deletes(it.referrer)
-          and not previewed.cleared.has(it))
+          and not previewed.cleared.has(it)
+          and not previewed.blocking.has(it))
     }
   }
 
-  // A survivor never loses a link that wasn't declared to be cleared.
+  // A survivor never loses a link that wasn't declared to be cleared, unless it was forced.
   claim every it: Reference {
     if (old graph).holds(it) and graph.records.has(it.referrer) {
-      graph.holds(it) or (old graph).holds_as(it, :clear)
+      graph.holds(it)
+        or (old graph).holds_as(it, :clear)
+        or ((old graph).holds_as(it, :block) and previewed.blocking.has(it))
     }
   }
 
   if previewed.revision != graph.revision { fail Stale {} }
 
   // Two copies of a catalog could draw the same stamp, and sound links mustn't depend on luck. So
-  // the plan is made again, and one whose effect would be different here is stale too.
-  current = plan(graph, previewed.roots) catch _ { fail Stale {} }
-  if current.deleted != previewed.deleted or current.cleared != previewed.cleared { fail Stale {} }
+  // the plan is made again, and one whose effect would be different here is stale too. That
+  // includes an ordinary plan that would be blocked here, since it lists no blocking links.
+  current = plan_forced(graph, previewed.roots) catch _ { fail Stale {} }
+  if current.deleted != previewed.deleted
+      or current.cleared != previewed.cleared
+      or current.blocking != previewed.blocking {
+    fail Stale {}
+  }
 
   doomed = current.deleted.map(deletion => deletion.record)
   prove every it: Reference {
-    current.cleared.has(it)
+    (current.cleared.has(it) or current.blocking.has(it))
       == (graph.holds(it) and doomed.has(it.target) and not doomed.has(it.referrer))
   }
 
-  graph.remove(doomed)
+  graph.remove(doomed, current.blocking)
 }
 
 // Searches breadth first, with the list of deletions as its queue.

@@ -381,23 +381,39 @@ internal fn Graph.touch(edit self, record: RecordId, table: Size) fails Missing 
   @revision = Revision.next(edit @last_count)
 }
 
-// Removes the records, and every reference from or to them.
-internal fn Graph.remove(edit self, take doomed: List<RecordId>) {
+// Removes the records, and every reference from or to them. `forced` has those that survivors lose
+// against their link's rule. If one is required, that's refused, or in a transaction left to the
+// commit.
+internal fn Graph.remove(edit self, take doomed: List<RecordId>, forced: [Reference])
+    fails LinkError {
   proved require every record in doomed { @records.has(record) }
   proved require every it: Reference {
-    if @holds(it) and doomed.has(it.target) { doomed.has(it.referrer) or @holds_as(it, :clear) }
+    if @holds(it) and doomed.has(it.target) {
+      doomed.has(it.referrer) or @holds_as(it, :clear) or forced.has(it)
+    }
   }
 
-  claim every record: RecordId {
-    @records.has(record) == ((old @records).has(record) and not doomed.has(record))
+  claim succeeds == (old self).can_clear(forced)
+  claim if succeeds {
+    every record: RecordId {
+      @records.has(record) == ((old @records).has(record) and not doomed.has(record))
+    }
   }
 
-  claim every it: Reference {
-    @holds(it)
-      == ((old self).holds(it) and not doomed.has(it.referrer) and not doomed.has(it.target))
+  claim if succeeds {
+    every it: Reference {
+      @holds(it)
+        == ((old self).holds(it) and not doomed.has(it.referrer) and not doomed.has(it.target))
+    }
   }
 
-  claim @revision.count > old @revision.count
+  claim if succeeds { @revision.count > old @revision.count }
+
+  for it in forced {
+    if not @links[it.link.number].is_required { continue }
+    if not @journal.is_open() { fail LinkError.required(@names.link(it.link)) }
+    @journal.defer(Gap { record: it.referrer, link: it.link })
+  }
 
   prove every relation in @links {
     every referrer, target in relation.targets {
@@ -407,7 +423,9 @@ internal fn Graph.remove(edit self, take doomed: List<RecordId>) {
 
   prove every relation in @links {
     every referrer, target in relation.targets {
-      if relation.is_required and doomed.has(target) { doomed.has(referrer) }
+      if relation.is_required and doomed.has(target) and not doomed.has(referrer) {
+        @journal.is_open() and @journal.deferred.has(Gap { record: referrer, link: relation.id })
+      }
     }
   }
 
@@ -558,6 +576,13 @@ internal spec fn Graph.allows(self, table: Size, pointers: [Pointer]) -> Bool {
         any it in pointers { it.link.number == number }
       }
     }
+}
+
+// Whether records may lose these references. Outside a transaction, none of them may be required.
+internal spec fn Graph.can_clear(self, references: [Reference]) -> Bool {
+  @journal.is_open() or every it in references {
+    it.link.number < @links.size and not @links[it.link.number].is_required
+  }
 }
 
 spec fn Graph.has_deleted(self, record: RecordId) -> Bool {

@@ -196,7 +196,8 @@ pub fn Catalog.plan_forced_delete_all(self, records: [RecordId]) -> Plan fails M
 }
 
 // Does all that the plan lists, or fails if the catalog has been edited since the plan was made.
-pub fn Catalog.apply(edit self, plan: Plan) fails Stale uses Random {
+// Like `clear_link`, a forced plan can clear a required link only inside a transaction.
+pub fn Catalog.apply(edit self, plan: Plan) fails Stale | LinkError uses Random {
   deletion.apply(edit @graph, plan)
   remove_values(edit @tables, @removers, plan.deleted)
 }

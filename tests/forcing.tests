@@ -1,6 +1,7 @@
 // A forced plan clears the links that would block it.
 
-import tables { Id, Link }
+import tables { Blocked, Gap, Id, Incomplete, Link, LinkError, Stale }
+import ./businesses { GaveUp }
 import ./shop { Customer, Invoice, Order, Sample, deleted_by, message_of, reference, sample }
 
 type Billing { sent_to: Link<Invoice, Customer>, invoice: Id<Invoice> }
@@ -22,6 +23,14 @@ fn expect_untouched(s: Sample, b: Billing) {
   expect s.shop.target(b.sent_to, b.invoice) == s.ann
   expect message_of(() => { _ = s.shop.plan_delete(s.ann) })
     == "can't delete customers #1: it's blocked by invoices #1 (sent to: customers #1)"
+}
+
+fn expect_erased(s: Sample, b: Billing) {
+  expect s.shop.ids<Customer>() == [s.bob]
+  expect s.shop.count<Order>() == 0 and s.shop.ids<Invoice>() == [b.invoice]
+  expect s.shop.get(s.bob)?.name == "Bob" and s.shop.get(b.invoice)?.cents == 500
+  expect s.shop.target(s.referred_by, s.bob) is none
+  expect s.shop.target(s.bills, b.invoice) is none and s.shop.target(b.sent_to, b.invoice) is none
 }
 
 test "a forced plan lists the blocking links by themselves, and changes nothing" {
@@ -66,4 +75,121 @@ test "a forced plan can't name a record that's missing" {
   var (s, _) = invoiced()
   s.shop.apply(s.shop.plan_delete(s.bob))
   expect message_of(() => { _ = s.shop.plan_forced_delete(s.bob) }) == "customers #2 doesn't exist"
+}
+
+test "applying a forced plan keeps the records that blocked it, and clears their links" {
+  var (s, b) = invoiced()
+  plan = s.shop.plan_forced_delete(s.ann)
+  if each(false, true) {
+    s.shop.transaction((edit tx) => tx.apply(plan))
+  } else {
+    s.shop.apply(plan)
+  }
+
+  expect_erased(s, b)
+}
+
+test "forcing leaves a survivor's other links alone, and every link keeps its rule" {
+  var (s, b) = invoiced()
+  s.shop.set_link(b.sent_to, b.invoice, s.bob)
+  plan = s.shop.plan_forced_delete(s.ann)
+  expect "{plan}" == """
+    delete customers #1
+    delete orders #1 (placed by: customers #1)
+    clear the link of customers #2 (referred by: customers #1)
+    clear the blocking link of invoices #1 (bills: orders #1)
+    """
+
+  s.shop.apply(plan)
+  expect s.shop.target(b.sent_to, b.invoice) == s.bob
+  expect s.shop.plan_delete(s.bob) fails Blocked { .. }
+
+  order = s.shop.insert(Order { cents: 1 })
+  s.shop.set_link(s.bills, b.invoice, order)
+  expect message_of(() => { _ = s.shop.plan_delete(order) })
+    == "can't delete orders #2: it's blocked by invoices #1 (bills: orders #2)"
+}
+
+test "a forced plan goes stale like any other" {
+  var (s, b) = invoiced()
+  plan = s.shop.plan_forced_delete(s.ann)
+  s.shop.update(s.bob, (edit customer) => customer.name = "Robert")
+  expect s.shop.apply(plan) fails Stale {}
+  expect_untouched(s, b)
+}
+
+test "a forced plan is stale in a copy that drew the same stamp, if other links block it there" {
+  var (s, b) = invoiced()
+  var fork = copy s.shop
+  Random.below.answer_next(7)
+  s.shop.update(s.bob, (edit customer) => customer.name = "Robert")
+  Random.below.answer_next(7)
+  if each(false, true) {
+    _ = fork.insert(Invoice { cents: 1 }, [s.bills.to(s.order)])
+  } else {
+    fork.clear_link(s.bills, b.invoice)
+  }
+
+  expect fork.apply(s.shop.plan_forced_delete(s.ann)) fails Stale {}
+  expect fork.has(s.ann)
+}
+
+test "a rollback brings back the links that were forced, and the plan is good again" {
+  var (s, b) = invoiced()
+  plan = s.shop.plan_forced_delete(s.ann)
+  expect s.shop.transaction((edit tx) => {
+    tx.apply(plan)
+    fail GaveUp {}
+  }) fails GaveUp { .. }
+
+  expect_untouched(s, b)
+  s.shop.apply(plan)
+  expect_erased(s, b)
+}
+
+test "outside a transaction, a required link can't be forced, wherever the plan was made" {
+  var (s, b) = invoiced()
+  s.shop.require_link(s.bills)
+  plan = if each(false, true) {
+    s.shop.transaction((edit tx) => tx.plan_forced_delete(s.ann))
+  } else {
+    s.shop.plan_forced_delete(s.ann)
+  }
+
+  expect s.shop.apply(plan) fails LinkError.required("bills")
+  expect_untouched(s, b)
+
+  s.shop.require_link(b.sent_to)
+  expect s.shop.apply(plan) fails Stale {}
+  expect s.shop.apply(s.shop.plan_forced_delete(s.ann)) fails LinkError.required("sent to")
+}
+
+test "a required link doesn't stop a forced plan that leaves it alone, or deletes its record" {
+  var (s, b) = invoiced()
+  s.shop.set_link(b.sent_to, b.invoice, s.bob)
+  doomed = s.shop.insert(Invoice { cents: 1 }, [b.sent_to.to(s.ann)])
+  s.shop.require_link(b.sent_to)
+  s.shop.require_link(s.placed_by)
+  s.shop.apply(s.shop.plan_forced_delete_all([s.ann.record, doomed.record]))
+  expect s.shop.ids<Invoice>() == [b.invoice] and s.shop.target(b.sent_to, b.invoice) == s.bob
+}
+
+test "a transaction can force a required link, and commits only if it's set again" {
+  var (s, b) = invoiced()
+  s.shop.require_link(b.sent_to)
+  plan = s.shop.plan_forced_delete(s.ann)
+  expect s.shop.apply(plan) fails LinkError.required("sent to")
+  expect s.shop.transaction((edit tx) => tx.apply(plan)) fails Incomplete {
+    gaps: [Gap { record: b.invoice.record, link: b.sent_to.id }],
+    ..,
+  }
+
+  expect_untouched(s, b)
+
+  s.shop.transaction((edit tx) => {
+    tx.apply(plan)
+    tx.set_link(b.sent_to, b.invoice, s.bob)
+  })
+
+  expect not s.shop.has(s.ann) and s.shop.target(b.sent_to, b.invoice) == s.bob
 }
