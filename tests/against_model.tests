@@ -37,7 +37,7 @@ type Side<T> {
   to_invoices: List<Link<T, Invoice>> = [],
 }
 
-type Pending { plan: Plan, roots: List<RecordId>, state: Int }
+type Pending { plan: Plan, roots: List<RecordId>, is_forced: Bool, state: Int }
 
 type Both<Tables: Owned> {
   shop: Catalog<Tables>,
@@ -198,11 +198,14 @@ fn Both.plan(edit self, roots: [RecordId]) {
   is_missing = not roots.all(root => @model.rows.has(root))
   doomed = @model.doomed(roots)
   blocking = @model.broken(doomed, :block)
-  plan = @shop.plan_delete_all(roots) catch e {
+  is_forced = @rng.chance(0.3)
+  plan = {
+    if is_forced { @shop.plan_forced_delete_all(roots) } else { @shop.plan_delete_all(roots) }
+  } catch e {
     match e {
       Missing(missing) => expect roots.has(missing.record) and not @model.rows.has(missing.record)
       Blocked(refusal) => {
-        expect not is_missing
+        expect not is_missing and not is_forced
         check_chain(@model, roots, refusal.chain)
         expect blocking.has(refusal.chain[refusal.chain.size - 1])
         expect blocking.map(it => doomed[it.target] + 1).min() == refusal.chain.size
@@ -212,7 +215,16 @@ fn Both.plan(edit self, roots: [RecordId]) {
     return
   }
 
-  expect not is_missing and blocking.is_empty()
+  expect not is_missing and (is_forced or blocking.is_empty())
+  expect is_same_set(plan.blocking, blocking)
+  expect plan.blocking.map(it => doomed[it.target]).is_sorted()
+  if blocking.is_empty() {
+    forced = @shop.plan_forced_delete_all(roots)
+    ordinary = @shop.plan_delete_all(roots)
+    expect forced.deleted == ordinary.deleted and forced.cleared == ordinary.cleared
+    expect forced.blocking.is_empty()
+  }
+
   expect is_same_set(deleted_by(plan), doomed.keys())
   expect is_same_set(plan.cleared, @model.broken(doomed, :clear))
   expect deleted_by(plan).map(record => doomed[record]).is_sorted()
@@ -223,7 +235,7 @@ fn Both.plan(edit self, roots: [RecordId]) {
     expect cause.referrer == deletion.record and doomed[cause.target] + 1 == doomed[cause.referrer]
   }
 
-  @pending = Pending { plan, roots, state: @state }
+  @pending = Pending { plan, roots, is_forced, state: @state }
 }
 
 fn check_chain(model: Model, roots: [RecordId], chain: [Reference]) {
@@ -243,7 +255,7 @@ fn is_same_set<T: Equal>(actual: [T], expected: [T]) -> Bool {
 fn Both.apply(edit self) {
   pending = copy @pending else return
   var next = copy @model
-  next.delete(pending.roots)
+  next.delete(pending.roots, pending.is_forced)
   @settle(is_accepted(() => @shop.apply(pending.plan)), pending.state == @state, next)
 }
 
@@ -335,10 +347,12 @@ test "a catalog agrees with the model when it's also given what other catalogs r
   }
 }
 
-// The preview or the refusal for deleting each record, which shows the order of every inner list.
+// The preview or the refusal for deleting each record, and its forced preview, which show the order
+// of every inner list.
 fn previews(shop: Catalog<Shop>) -> List<Text> {
   records = shop.ids<Order>().map(id => id.record) + shop.ids<Invoice>().map(id => id.record)
   records.map(record => ("{shop.plan_delete_all([record])}") catch e { "{e}" })
+    + records.map(record => "{shop.plan_forced_delete_all([record])}")
 }
 
 // Otherwise few runs would have a required link, or a commit that passes with one.

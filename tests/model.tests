@@ -65,9 +65,10 @@ pub fn Model.broken(self, doomed: Map<RecordId, Int>, on_delete: OnDelete) -> Li
   })
 }
 
-pub fn Model.delete(edit self, roots: [RecordId]) {
+pub fn Model.delete(edit self, roots: [RecordId], is_forced: Bool) {
   doomed = @doomed(roots)
-  cleared = @broken(doomed, :clear)
+  var cleared = @broken(doomed, :clear)
+  if is_forced { cleared.append(@broken(doomed, :block)) }
   @rows.retain((record, _) => not doomed.has(record))
   @references.retain(it => not doomed.has(it.referrer) and not cleared.has(it))
 }
