@@ -90,6 +90,7 @@ internal fn plan(graph: Graph, roots: [RecordId]) -> Plan fails Missing | Blocke
   claim terminates
   claim (fails Missing) == any root in roots { not graph.records.has(root) }
   claim if succeeds { result.deleted == reached.deletions }
+  claim if succeeds { result.cleared == reached.broken_references(graph, :clear) }
   claim if succeeds {
     every record: RecordId { result.deletes(record) == reached.positions.has(record) }
   }
@@ -99,6 +100,7 @@ internal fn plan(graph: Graph, roots: [RecordId]) -> Plan fails Missing | Blocke
   }
 
   claim if succeeds { result.roots == roots and result.revision == graph.revision }
+  claim if succeeds { identical(result.names, graph.names) }
   claim if succeeds { result.blocking.is_empty() }
   claim if succeeds {
     every it: Reference { not (graph.holds_as(it, :block) and reached.breaks(it)) }
@@ -133,6 +135,7 @@ internal fn plan_forced(graph: Graph, roots: [RecordId]) -> Plan fails Missing {
   claim terminates
   claim fails == any root in roots { not graph.records.has(root) }
   claim if succeeds { result.deleted == reached.deletions }
+  claim if succeeds { result.cleared == reached.broken_references(graph, :clear) }
   claim if succeeds {
     every record: RecordId { result.deletes(record) == reached.positions.has(record) }
   }
@@ -142,6 +145,7 @@ internal fn plan_forced(graph: Graph, roots: [RecordId]) -> Plan fails Missing {
   }
 
   claim if succeeds { result.roots == roots and result.revision == graph.revision }
+  claim if succeeds { identical(result.names, graph.names) }
   claim if succeeds {
     every it: Reference {
       result.cleared.has(it) == (graph.holds_as(it, :clear) and reached.breaks(it))
@@ -151,6 +155,14 @@ internal fn plan_forced(graph: Graph, roots: [RecordId]) -> Plan fails Missing {
   claim if succeeds {
     every it: Reference {
       result.blocking.has(it) == (graph.holds_as(it, :block) and reached.breaks(it))
+    }
+  }
+
+  // Between them, the two lists have every link that would be left pointing at nothing.
+  claim if succeeds {
+    every it: Reference {
+      (result.cleared.has(it) or result.blocking.has(it))
+        == (graph.holds(it) and result.deletes(it.target) and not result.deletes(it.referrer))
     }
   }
 
@@ -217,6 +229,7 @@ internal fn apply(edit graph: Graph, previewed: Plan) fails Stale | LinkError {
   }
 
   doomed = current.deleted.map(deletion => deletion.record)
+  prove every record: RecordId { doomed.has(record) == current.deletes(record) }
   prove every it: Reference {
     (current.cleared.has(it) or current.blocking.has(it))
       == (graph.holds(it) and doomed.has(it.target) and not doomed.has(it.referrer))

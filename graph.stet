@@ -409,7 +409,21 @@ internal fn Graph.remove(edit self, take doomed: List<RecordId>, forced: [Refere
 
   claim if succeeds { @revision.count > old @revision.count }
 
-  for it in forced {
+  for done, it in forced {
+    invariant @journal.has_history_of(old @journal)
+    invariant @journal.is_open() or identical(@journal, old @journal)
+    invariant every gap: Gap {
+      if (old @journal).deferred.has(gap) { @journal.deferred.has(gap) }
+    }
+
+    invariant every earlier in forced[..done] {
+      earlier.link.number < @links.size
+        and if @links[earlier.link.number].is_required {
+          @journal.is_open()
+            and @journal.deferred.has(Gap { record: earlier.referrer, link: earlier.link })
+        }
+    }
+
     if not @links[it.link.number].is_required { continue }
     if not @journal.is_open() { fail LinkError.required(@names.link(it.link)) }
     @journal.defer(Gap { record: it.referrer, link: it.link })

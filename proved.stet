@@ -3,7 +3,7 @@
 
 part proofs/transactions
 
-import ./graph { Graph, Incomplete, Pointer }
+import ./graph { Graph, Incomplete, LinkError, Pointer }
 import ./ids { Gap }
 import ./originals { Step }
 import ./tables {
@@ -204,11 +204,16 @@ fn make_call<Tables: Checked + Holds<From> + Holds<To>, From: Owned + Copy, To: 
 
 // Makes a plan, attempts some edits, and then applies the plan. Returns whether any edit was
 // accepted.
-pub fn plan_then_edit(edit catalog: Catalog<Project>, id: Id<Task>, changes: [Edit]) -> Bool {
+pub fn plan_then_edit(
+  edit catalog: Catalog<Project>,
+  id: Id<Task>,
+  is_forced: Bool,
+  changes: [Edit],
+) -> Bool {
   // If the plan wasn't rejected, then nothing was edited in between.
   claim if succeeds { not result }
 
-  plan = catalog.plan_delete(id)
+  plan = if is_forced { catalog.plan_forced_delete(id) } else { catalog.plan_delete(id) }
   spec planned_at = catalog.graph.revision.count
   var is_edited = false
   for change in changes {
@@ -221,12 +226,51 @@ pub fn plan_then_edit(edit catalog: Catalog<Project>, id: Id<Task>, changes: [Ed
   is_edited
 }
 
-// A plan that's applied at once is never rejected.
+// An ordinary plan that's applied at once is never rejected.
 pub fn plan_then_apply(edit catalog: Catalog<Project>, id: Id<Task>) {
   claim succeeds
 
   plan = catalog.plan_delete(id) catch _ { return }
   catalog.apply(plan)
+}
+
+// Nor is a forced one, unless it would clear a required link outside a transaction.
+pub fn force_then_apply(edit catalog: Catalog<Project>, records: [RecordId]) {
+  spec before = old catalog.graph
+
+  claim if (old catalog).plan_forced_delete_all(records) returns preview {
+    if before.can_clear(preview.blocking) { succeeds } else { fails LinkError }
+  }
+
+  // No record is deleted for blocking. Each one that goes was named, or cascades from one that
+  // goes.
+  claim every record in before.records {
+    catalog.graph.records.has(record) or records.has(record) or any it: Reference {
+      it.referrer == record
+        and before.holds_as(it, :cascade)
+        and not catalog.graph.records.has(it.target)
+    }
+  }
+
+  catalog.apply(catalog.plan_forced_delete_all(records))
+}
+
+// An ordinary plan never costs a survivor a blocking link, whatever catalog it's applied to.
+pub fn apply_unforced(edit catalog: Catalog<Project>, source: Catalog<Project>, id: Id<Task>) {
+  claim every it: Reference {
+    if (old catalog.graph).holds_as(it, :block) and catalog.graph.records.has(it.referrer) {
+      catalog.graph.holds(it)
+    }
+  }
+
+  catalog.apply(source.plan_delete(id))
+}
+
+// If nothing blocks a deletion, its forced plan is just like the ordinary one.
+pub proof fn forcing_needlessly_changes_nothing(catalog: Catalog<Project>, records: [RecordId]) {
+  claim if catalog.plan_delete_all(records) returns ordinary {
+    identical(catalog.plan_forced_delete_all(records), ordinary)
+  }
 }
 
 pub fn start(tasks_name: Str, people_name: Str) -> Catalog<Project> {
