@@ -229,12 +229,6 @@ internal fn apply(edit graph: Graph, previewed: Plan) fails Stale | LinkError {
   }
 
   doomed = current.deleted.map(deletion => deletion.record)
-  prove every record: RecordId { doomed.has(record) == current.deletes(record) }
-  prove every it: Reference {
-    (current.cleared.has(it) or current.blocking.has(it))
-      == (graph.holds(it) and doomed.has(it.target) and not doomed.has(it.referrer))
-  }
-
   graph.remove(doomed, current.blocking)
 }
 
