@@ -58,7 +58,7 @@ The catalog keeps each link beside its record. An `Id` in one of your own fields
 |-|-|
 | `:cascade` | The referrer is deleted too. |
 | `:clear` | The referrer stays, and its link is cleared. |
-| `:block` | The deletion is refused, unless it would delete the referrer anyway. |
+| `:block` | The deletion is refused, unless it would delete the referrer anyway, or you force it. |
 
 ## A catalog's methods
 | Call | What it does | Fails with |
@@ -73,14 +73,40 @@ The catalog keeps each link beside its record. An `Id` in one of your own fields
 | `target(link, id)`, `referrers(link, id)` | Follow a link, forward or backward. | |
 | `plan_delete(id)` | Returns a `Plan`, and changes nothing. | `Missing`, `Blocked` |
 | `plan_delete_all([id.record, …])` | Plans one deletion of several records, from any tables. | `Missing`, `Blocked` |
-| `apply(plan)` | Does what the plan lists. | `Stale` |
+| `plan_forced_delete(id)`, `plan_forced_delete_all([id.record, …])` | The same, but a link that would block is cleared. | `Missing` |
+| `apply(plan)` | Does what the plan lists. | `Stale`, and `LinkError` if it forces a required link |
 | `transaction((edit tx) => …)` | Runs the block, whole or not at all, and returns its result. | `Incomplete`, or what the block fails with |
 | `is_in_transaction()` | Says whether one is open. | |
 | `id_of<T>(record)` | Gives a type to a `RecordId` from a plan or a refusal. | |
 
-A `Plan` has the lists `deleted` and `cleared`. A `Blocked` has the `blocker()`, and the `chain` of references that leads to it. Both print as text, as the other failures do.
+A `Plan` has the lists `deleted`, `cleared` and `blocking`. A `Blocked` has the `blocker()`, and the `chain` of references that leads to it. Both print as text, as the other failures do.
 
 A deletion takes time in proportion to the references that it reaches, plus its records times the number of declared links. It doesn't depend on the size of the tables. Building a million linked records and deleting them all takes one or two seconds, and about 500 MB.
+
+## Forcing a deletion
+Sometimes a record has to go anyway, as when a customer asks to be erased and her invoices must stay. A forced plan deletes the records that you name and those that cascade from them. Where a survivor's blocking link points at one of those, the survivor stays and that link is cleared.
+```stet
+plan = shop.plan_forced_delete(ann)
+Console.print("{plan}")
+if plan.blocking.is_empty() or is_confirmed(plan) { shop.apply(plan) }
+```
+```text
+delete customers #1
+delete orders #1 (placed by: customers #1)
+clear the link of customers #2 (referred by: customers #1)
+clear the blocking link of invoices #1 (sent to: customers #1)
+clear the blocking link of invoices #1 (bills: orders #1)
+```
+`blocking` has those links, which aren't in `cleared`. Those that point nearest to a named record come first. If nothing blocks the deletion, the plan is just like the ordinary one. Forcing is for that one plan, and the links keep their rules. It takes about as long as if they were links that clear.
+
+**Forcing doesn't override `require_link`.** Outside a transaction, `apply` refuses a plan that would clear a required link, with `LinkError.required`, and changes nothing. Apply it in a transaction, and give those records new targets before the commit:
+```stet
+shop.transaction((edit tx) => {
+  invoices = tx.referrers(sent_to, ann)
+  tx.apply(plan)
+  for invoice in invoices { tx.set_link(sent_to, invoice, anonymous) }
+})
+```
 
 ## Transactions
 Outside a transaction, each call commits by itself. Here every department requires a leader and every employee a department, so the first of each have to go in together:
@@ -116,9 +142,10 @@ All of these are for calls that return.
 - No link points at a missing record, even inside a transaction. Outside one, no record lacks a required link.
 - An insert is accepted exactly when its targets exist, no link is given twice and, outside a transaction, no required link is left out. The new record has just the links that it was given.
 - A link can be required exactly when its rule isn't `:clear` and, outside a transaction, every record has it. Setting or clearing a link is accepted exactly when its records exist and, outside a transaction, no required link would be lost, and changes no other link.
-- A plan deletes the records that were asked for and all that cascade from them, and nothing else. Planning always ends, whatever circles there are.
-- A deletion is refused exactly when a record that was asked for is missing, or one that would survive has a blocking link to one that wouldn't. A `Blocked` has a real chain, from a record that was asked for to such a survivor.
-- Applying a plan removes just the records and links that it lists, along with those records' own links. A survivor only loses links whose rule is `:clear`. No other edit removes a record, though a rollback removes those that it undoes.
+- A plan, forced or not, deletes the records that were asked for and all that cascade from them, and nothing else. Planning always ends, whatever circles there are.
+- An ordinary plan is refused exactly when a record that was asked for is missing, or one that would survive has a blocking link to one that wouldn't. A `Blocked` has a real chain, from a record that was asked for to such a survivor.
+- A forced plan is refused only if a record that was asked for is missing. Its `blocking` has just the blocking links from survivors to the records that it deletes. An ordinary plan's is empty.
+- Applying a plan removes just the records and links that it lists, along with those records' own links. A survivor only loses links whose rule is `:clear`, and the blocking links that the plan lists. No other edit removes a record, though a rollback removes those that it undoes.
 - Each edit draws a random 63-bit stamp, and a plan is rejected unless the catalog has the stamp and the count of edits that it was made at. So a copy that was edited differently can accept it only if two draws were equal, and even then it does just what it lists. `Random` is trusted to draw evenly.
 - A rollback restores just the records, links and requirements that its transaction began with, and the stamp and count that plans go by. Short of putting back a copy, the count of an edit that it undid never comes back, so a plan from there stays stale, whatever `Random` draws.
 - A commit is refused exactly when it's the outermost and a record lacks a required link, and it lists just those records and links. Beginning and committing change no record or link, and no plan's standing.
@@ -130,16 +157,17 @@ All of these are for calls that return.
 - `apply` removes the values that its plan lists, and leaves every other as it was.
 - A valid `insert` is accepted, and stores its value with just the links that it was given. An `insert` or an `update` changes no other value, and an edit of links changes none. (These are proved for calls on the first table.)
 - A transaction that fails leaves every record, value, link and requirement as it was, and one that commits keeps all that its block did. It fails only if its block does, or its commit is refused.
-- A plan is rejected if an edit has been accepted since it was made and not undone, and is accepted if it's applied at once. A refused edit changes no record or link of the register.
+- A plan is rejected if an edit has been accepted since it was made and not undone. One that's applied at once is accepted, unless it would force a required link outside a transaction. A refused edit changes no record or link of the register.
+- A forced deletion never deletes a record for blocking it, and an ordinary one never costs a survivor a blocking link. If nothing blocks a deletion, its two plans are identical.
 
 ## What's only tested
 - That the other typed methods pass on the right ids and links, and what `ids` and `id_of` return. Long random runs are compared with a plain model, and some of them put copies back, use other catalogs' ids or nest transactions.
-- That a plan lists each cleared link once and the nearest records first, and that a refusal's chain is a shortest one.
+- That a plan lists each cleared or blocking link once, that it lists the nearest records and blocking links first, and that a refusal's chain is a shortest one.
 - That `ids` and `referrers` list the oldest record first, and the order of a refused commit's `gaps`.
 - That a rollback restores the order in which plans list records, which an earlier plan needs in order to be accepted again.
 - That a transaction passes on its block's own result or failure, and what putting a copy back inside one does.
 - The wording of previews and failures.
-- How long a deletion or a transaction takes. test/large.stet deletes a million records as a tree, as a circle and one by one, and test/large_transactions.stet runs small and large transactions on a million.
+- How long a deletion or a transaction takes. test/large.stet deletes a million records as a tree, as a circle and one by one, test/large_transactions.stet runs small and large transactions on a million, and test/large_forced.stet forces 100,000 links.
 
 ## What's checked at run time
 Each method that takes a link checks that it was declared in this catalog, and panics if not.
