@@ -136,37 +136,41 @@ To undo edits that have committed, keep `saved = copy shop`, and put it back wit
 A test that has parameters gets generated answers from `Random`, which often repeat. If it puts copies back, has several catalogs or keeps a link that was rolled back, give it `with Random = FakeRandom.new()`.
 
 ## What's proved
-All of these are for calls that return.
+A catalog keeps your values in its tables. Beside them it keeps a *register*, which says which records exist and how they're linked. The methods that you call pass your ids and links on to the register.
 
-**Of every catalog's register of records and links:**
+All of these rules are for calls that return, and say nothing about one that panics. A copy that was made inside a transaction counts as inside it for ever. What a plan "lists" is what's in its `deleted`, `cleared` and `blocking`, since the printed preview is only tested.
+
+**Of every catalog's register:**
 - No link points at a missing record, even inside a transaction. Outside one, no record lacks a required link.
 - An insert is accepted exactly when its targets exist, no link is given twice and, outside a transaction, no required link is left out. The new record has just the links that it was given.
-- A link can be required exactly when its rule isn't `:clear` and, outside a transaction, every record has it. Setting or clearing a link is accepted exactly when its records exist and, outside a transaction, no required link would be lost, and changes no other link.
+- A link can be required exactly when its rule isn't `:clear` and, outside a transaction, every record of its table has it.
+- Setting or clearing a link is accepted exactly when its records exist and, outside a transaction, no required link would be lost. It changes no other link.
 - A plan, forced or not, deletes the records that were asked for and all that cascade from them, and nothing else. Planning always ends, whatever circles there are.
 - An ordinary plan is refused exactly when a record that was asked for is missing, or one that would survive has a blocking link to one that wouldn't. A `Blocked` has a real chain, from a record that was asked for to such a survivor.
 - A forced plan is refused only if a record that was asked for is missing. Its `blocking` has just the blocking links from survivors to the records that it deletes. An ordinary plan's is empty.
 - Applying a plan removes just the records and links that it lists, along with those records' own links. A survivor only loses links whose rule is `:clear`, and the blocking links that the plan lists. No other edit removes a record, though a rollback removes those that it undoes.
-- Each edit draws a random 63-bit stamp, and a plan is rejected unless the catalog has the stamp and the count of edits that it was made at. So a copy that was edited differently can accept it only if two draws were equal, and even then it does just what it lists. `Random` is trusted to draw evenly.
-- A rollback restores just the records, links and requirements that its transaction began with, and the stamp and count that plans go by. Short of putting back a copy, the count of an edit that it undid never comes back, so a plan from there stays stale, whatever `Random` draws.
-- A commit is refused exactly when it's the outermost and a record lacks a required link, and it lists just those records and links. Beginning and committing change no record or link, and no plan's standing.
-- A new record never gets the id or the number of one that its catalog has deleted or rolled back. It gets an id from another catalog, or from an edit that a copy undid, only if the two edits' stamps agree in 32 bits, which is a chance of one in four billion. For a new link, all 63 bits have to agree.
+- A rollback restores just the records, links and requirements that its transaction began with. A plan that was made after an edit that it undid stays stale, unless you put back a copy.
+- A commit is refused exactly when it's the outermost and a record lacks a required link, and it lists just those records and links. Beginning and committing change no record or link, and make no plan stale.
+- A new record never gets the id or the number of one that was deleted or rolled back, unless you put back a copy.
+- Other catalogs, and edits that you undid with a copy, are told apart by a random number that each edit draws. If `Random` draws evenly, a new record has one chance in four billion of getting a given id from there. For a link to be mistaken for another, or a plan to be accepted there, the chance is one in 2^63. Even then, the plan does just what it lists.
 
-**Of the public methods,** on a catalog of two tables, in proved.stet. Your tables run the same generic code, but these aren't proved again for them. The edits include transactions, nested to any depth, whose blocks make any calls but don't replace the catalog.
+**Of the methods that you call,** on a sample catalog of two tables, in proved.stet. Your tables run the same generic code, but these aren't proved again for them. The edits include transactions, nested to any depth, whose blocks make any calls but don't replace the catalog.
 - After any edits, the tables hold a value for just the records in the register.
 - `get` and `has` find every record that `target` or `referrers` returns, for any link that the catalog declared.
 - `apply` removes the values that its plan lists, and leaves every other as it was.
 - A valid `insert` is accepted, and stores its value with just the links that it was given. An `insert` or an `update` changes no other value, and an edit of links changes none. (These are proved for calls on the first table.)
 - A transaction that fails leaves every record, value, link and requirement as it was, and one that commits keeps all that its block did. It fails only if its block does, or its commit is refused.
-- A plan is rejected if an edit has been accepted since it was made and not undone. One that's applied at once is accepted, unless it would force a required link outside a transaction. A refused edit changes no record or link of the register.
+- A plan is rejected if an edit has been accepted since it was made and not undone. One that's applied at once is accepted, unless it would force a required link outside a transaction.
+- A refused edit changes no record or link of the register.
 - A forced deletion never deletes a record for blocking it, and an ordinary one never costs a survivor a blocking link. If nothing blocks a deletion, its two plans are identical.
 
 ## What's only tested
-- That the other typed methods pass on the right ids and links, and what `ids` and `id_of` return. Long random runs are compared with a plain model, and some of them put copies back, use other catalogs' ids or nest transactions.
+- That the four `plan_…` methods, `set_link`, `clear_link` and `require_link` pass on to the register the very records and links that you gave them, and what `ids` and `id_of` return. Long random runs are compared with a plain model, and some of them put copies back, use other catalogs' ids or nest transactions.
+- That a printed preview has a line for all that its plan lists, and what previews and failures say.
 - That a plan lists each cleared or blocking link once, that it lists the nearest records and blocking links first, and that a refusal's chain is a shortest one.
 - That `ids` and `referrers` list the oldest record first, and the order of a refused commit's `gaps`.
-- That a rollback restores the order in which plans list records, which an earlier plan needs in order to be accepted again.
+- That a plan from before a transaction is accepted again after its rollback.
 - That a transaction passes on its block's own result or failure, and what putting a copy back inside one does.
-- The wording of previews and failures.
 - How long a deletion or a transaction takes. test/large.stet deletes a million records as a tree, as a circle and one by one, test/large_transactions.stet runs small and large transactions on a million, and test/large_forced.stet forces 100,000 links.
 
 ## What's checked at run time
