@@ -30,3 +30,22 @@ I tried each gap that README.md or NOTES.md names, and these could hurt a user. 
 
 ### What's called proved
 In a scratch copy I made the preview leave out its blocking links, made `plan_delete` and `plan_forced_delete` ignore their record, and swapped `set_link`'s two records. `stet prove` still passed. README.md now says plainly that those jobs are only tested.
+
+## 2027-01-07, a second review, at 75c60dc
+I found no new bug. The code hasn't changed since the review above, so its two bugs are still open. Its bug 2 also happens with no copy: give one shop's `Id<Customer>` to another whose first record is an order, and `update` fails with "orders #1 doesn't exist", though that order exists.
+
+### For the owner to decide
+Each of these is documented or looks deliberate, but could hurt a user. The worst is first.
+- **An undone or foreign id can find another record, and delete it.** README.md gives the odds as one in four billion for one pair of ids, while rule 6 of NOTES.md says "never". A caller that keeps many ids has many pairs. I took `saved = copy shop`, and then repeatedly inserted an order, kept its id in a Map and put `saved` back. In all nine runs a new id equaled an undone one, after 33,000 to 139,000 rounds. The old id then read the new order, and its plan deleted that order. Fresh catalogs with one customer each did the same, after 17,000 to 102,000 catalogs. Rollbacks aren't affected. Are those odds enough, or should rule 6 hold as it's worded?
+- **A block that gives up without failing commits the half that it did.** In a block that returns an optional, update Ann, and then write `try tx.get(bob)` for a deleted Bob before updating him. The transaction returns none, and Ann's update is committed. NOTES.md says that a block commits if it "ends normally", but `try` is the usual way to give up on what `get` and `target` return, and README.md doesn't warn of it.
+- **A value is copied once for each inner transaction that updates it.** README.md says just "An updated value is copied once". An import ran in one transaction, and added a line to one log record for each of 50,000 rows. That took under 0.1 s. With an inner transaction for each row, so that a bad row can be skipped, it took 36 s.
+- **A long transaction's memory follows its calls, even some that were rolled back.** Inside one transaction, 10,000,000 inner ones each inserted an order without its required link, and failed. That peaked at 815 MB with three records in the catalog, against 13 MB if the orders had the link. Setting one record's link 10,000,000 times peaked at 1.2 GB.
+- **`Table.new_unique` doesn't take every value that can't be copied.** The compiler refuses `insert` for a `unique type` that has a `cleanup`, and refuses the table for one that `must finish`. A plain `unique type` and an `io.File` work. README.md names no such limit.
+
+### What I tried
+- 60,000 random runs of 15 or 200 steps against a new model, on three tables with up to eight links between any two. Most runs were short, so that tables were often first used inside nested transactions or after a copy. After each step they compared the value and links of every id ever returned. They also checked forced, ordinary and old plans, refusals and `gaps`. All agreed, and the model caught both faults that I planted in a scratch copy.
+- The package as a dependency of a new project: `stet release` of both, a caller under `must only panic explicitly`, `stet prove deps`, README.md's example of forcing a required link, and catching each kind of failure from one transaction.
+- Builds for JavaScript and WebAssembly, with a forced plan of up to 200,000 links, a refused commit and an undo. Both gave the right answers.
+- Tables of optionals, tuples, Maps, `Frozen` and `Box` values, through nested rollbacks. Also ranged types beside their base types, and records that hold ids, a plan or a whole catalog.
+- Copies edited by eight tasks, which refused each other's ids and plans, and a transaction whose wait hit a deadline. The compiler refuses a block that reads the catalog by its outer name, and an `Id` read from JSON.
+- Times: inserts and deletions at 120 table sizes up to 917,000, around where a hash table might grow, 1,000 declared links, moving 917,000 links and rolling back, and reading a table that had shrunk. None was out of line. README.md's 500 MB for a million records held, at 518 MB.
