@@ -87,3 +87,15 @@ test "each method takes a link in its catalog's later copies, and panics anywher
   use_link(home, link, how)
   expect_unknown_link(() => use_link(elsewhere, link, how))
 }
+
+test "an undone id is missing, even if the next insert's stamp differs from its own in one bit" {
+  var shop = empty_shop()
+  saved = copy shop
+  Random.below.answer_next(0)
+  undone = shop.insert(Order { cents: 1 })
+  shop = saved
+  Random.below.answer_next(1 << each(0..63))
+  order = shop.insert(Order { cents: 2 })
+  expect undone != order and shop.get(undone) is none
+  expect shop.plan_delete(undone) fails Missing { .. }
+}
