@@ -93,6 +93,13 @@ internal type Graph {
       any Random.below(limit) returned stamp { limit == (1 << 63) - 1 and @revision.stamp == stamp }
     }
   }
+  // A new record's id has that whole stamp, so an id from elsewhere can match it only by that
+  // chance.
+  claim every method except [roll_back] {
+    every record in @records {
+      (old @records).has(record) or record.stamp == @revision.stamp
+    }
+  }
 
 // The record was deleted, or its id came from another catalog.
 pub type Missing { pub readonly record: RecordId, label: Text }

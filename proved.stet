@@ -345,16 +345,14 @@ pub fn insert_task(edit catalog: Catalog<Project>, task: Task, links: [LinkTo<Ta
 }
 
 // Inserts a record in each of any two catalogs, which may be copies of one, and returns whether
-// they got the same id. That takes two draws from Random that agree in 32 bits.
+// they got the same id. That takes two draws from Random that are equal.
 pub fn insert_in_both(edit one: Catalog<Project>, edit other: Catalog<Project>) -> Bool {
-  claim if succeeds and result {
-    u32.wrap(one.graph.revision.stamp) == u32.wrap(other.graph.revision.stamp)
-  }
+  claim if succeeds and result { one.graph.revision.stamp == other.graph.revision.stamp }
 
   one.insert(Task { hours: 1 }).record == other.insert(Person { name: "Eve" }).record
 }
 
-// The same for declaring a link, which takes two draws that are equal.
+// The same for declaring a link.
 pub fn add_link_in_both(edit one: Catalog<Project>, edit other: Catalog<Project>) -> Bool {
   claim if result { one.graph.revision.stamp == other.graph.revision.stamp }
 
