@@ -9,7 +9,7 @@
 3. A deletion that I haven't forced is blocked exactly when a record that would survive it has a blocking link to one that wouldn't, and the refusal shows the chain from a record that I named to that survivor.
 4. A plan never acts on a state other than the one that it was made in. One made before a later edit is rejected as stale, unless that edit has been undone. One made after an edit that was undone is stale, whatever edits follow.
 5. A call that's refused changes nothing.
-6. An id never finds another record, even if its own was deleted or undone, or is in another catalog. Nor does a link ever act as another link.
+6. An id never finds another record, even if its own was deleted or undone, or is in another catalog. Nor does a link ever act as another link. Across catalogs, and edits that were undone with a copy, this rule and rule 4 rest on chance: one in 2^63 for a pair of ids, a pair of links, or a plan and a state.
 7. Outside a transaction, a record never lacks a link that I've made required.
 8. A transaction is all or nothing. After a rollback, every record, value, link and requirement is as it was when that transaction began.
 

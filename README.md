@@ -81,7 +81,7 @@ The catalog keeps each link beside its record. An `Id` in one of your own fields
 
 A `Plan` has the lists `deleted`, `cleared` and `blocking`. A `Blocked` has the `blocker()`, and the `chain` of references that leads to it. Both print as text, as the other failures do.
 
-A deletion takes time in proportion to the references that it reaches, plus its records times the number of declared links. It doesn't depend on the size of the tables. Building a million linked records and deleting them all takes one or two seconds, and about 500 MB.
+A deletion takes time in proportion to the references that it reaches, plus its records times the number of declared links. It doesn't depend on the size of the tables. Building a million linked records and deleting them all takes one or two seconds, and about 650 MB.
 
 ## Forcing a deletion
 Sometimes a record has to go anyway, as when a customer asks to be erased and her invoices must stay. A forced plan deletes the records that you name and those that cascade from them. Where a survivor's blocking link points at one of those, the survivor stays and that link is cleared.
@@ -131,7 +131,7 @@ There are two limits.
 - **A value that can't be copied can't be updated inside a transaction,** and `update` panics if you try. Make such a table with `Table.new_unique("name")`, since `Table.new` needs a type that can be copied. Its records can still be inserted, linked and deleted in a transaction, and updated outside one.
 
 ## Undoing
-To undo edits that have committed, keep `saved = copy shop`, and put it back with `shop = saved`. A plan that was made after any of the undone edits is then stale. An id that one of them returned is missing, like a deleted record's. A link that one of them declared can't be used again, and panics.
+To undo edits that have committed, keep `saved = copy shop`, and put it back with `shop = saved`. A plan that was made after any of the undone edits is then stale. An id that one of them returned is missing, like a deleted record's. A link that one of them declared can't be used again, and panics. All three rest on a random number, with a chance of one in 2^63 for a pair of ids, a pair of links, or a plan and a state.
 
 A test that has parameters gets generated answers from `Random`, which often repeat. If it puts copies back, has several catalogs or keeps a link that was rolled back, give it `with Random = FakeRandom.new()`.
 
@@ -152,7 +152,7 @@ All of these rules are for calls that return, and say nothing about one that pan
 - A rollback restores just the records, links and requirements that its transaction began with. A plan that was made after an edit that it undid stays stale, unless you put back a copy.
 - A commit is refused exactly when it's the outermost and a record lacks a required link, and it lists just those records and links. Beginning and committing change no record or link, and make no plan stale.
 - A new record never gets the id or the number of one that was deleted or rolled back, unless you put back a copy.
-- Other catalogs, and edits that you undid with a copy, are told apart by a random number that each edit draws. If `Random` draws evenly, a new record has one chance in four billion of getting a given id from there. For a link to be mistaken for another, or a plan to be accepted there, the chance is one in 2^63. Even then, the plan does just what it lists.
+- Other catalogs, and edits that you undid with a copy, are told apart by a random number that each edit draws. If `Random` draws evenly, the chance that a new record gets a given id from there is one in 2^63. So is the chance that a link is mistaken for a given other one, or that a plan is accepted there. Even then, the plan does just what it lists.
 
 **Of the methods that you call,** on a sample catalog of two tables, in proved.stet. Your tables run the same generic code, but these aren't proved again for them. The edits include transactions, nested to any depth, whose blocks make any calls but don't replace the catalog.
 - After any edits, the tables hold a value for just the records in the register.

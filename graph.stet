@@ -241,7 +241,7 @@ internal fn Graph.insert(edit self, table: Size, pointers: [Pointer]) -> RecordI
   require table < @last_numbers.size
   require pointers.all(pointer => @starts_at(pointer.link, table))
   claim succeeds == (old self).allows(table, pointers)
-  claim if succeeds { result.stamp == u32.wrap(@revision.stamp) }
+  claim if succeeds { result.stamp == @revision.stamp }
   claim if succeeds {
     @has_in(result, table)
       and not (old @records).has(result)

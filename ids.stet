@@ -2,13 +2,13 @@
 
 // A record in any table. Each table numbers its records from 1. Other catalogs use the same
 // numbers, and so does this one after an undo, so an id also has the stamp of the edit that made
-// it. Keeping just 32 bits of that fits an id in 16 bytes, which saves a fifth of the memory.
-pub type RecordId { internal table: u32, internal stamp: u32, pub readonly number: Int }
+// it.
+pub type RecordId { internal table: u32, internal stamp: Int, pub readonly number: Int }
 
 RecordId is Equal
 
 internal fn RecordId.new(table: Size, number: Int, stamp: Int) -> RecordId {
-  RecordId { table: u32(table), stamp: u32.wrap(stamp), number }
+  RecordId { table: u32(table), stamp, number }
 }
 
 // A declared link, between any two tables. Like a record's id, it has the stamp of the edit that
