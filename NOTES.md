@@ -23,7 +23,7 @@
 - Ids and links belong to the catalog that made them, and to its later copies. In any other, an id is missing, and a link panics, even if that catalog declared one just like it.
 - A record's number, as in "customers #2", is only for people to read. A rollback never frees a number, but once a copy is put back a new record can get the same one, so compare whole ids.
 - A required link can't have the rule `:clear`, and can't be made optional again. Only a rollback or a copy undoes the requirement.
-- Outside a transaction, each call commits by itself. A transaction commits if its block ends normally. If the block fails, it's rolled back, and fails in the same way.
+- Outside a transaction, each call commits by itself. A transaction commits if its block returns anything, even none. Only if the block fails is it rolled back, and it then fails in the same way.
 - Inside a transaction, a record may lack a required link. If any does at the outermost commit, that's rolled back and fails. The failure lists each such record with its link, in the order that the links were declared, and then oldest record first. Every other refusal is immediate, including that of requiring a `:clear` link.
 - An inner rollback undoes only the inner edits. An outer one also undoes inner transactions that committed.
 - After a rollback, the ids that it undid are missing, and a link that it undid panics. Lists are in their old order, and so are a new plan's lines and a refusal's chain.

@@ -120,6 +120,16 @@ sales = firm.transaction((edit tx) => {
 ```
 `tx` is the catalog itself, so it has every method, and you can pass it to any helper that takes one.
 
+**A block that returns anything commits, even if it returns none or false. Only a failure rolls it back.** So giving up with `else return none` or `try` keeps the edits so far, which below would be half of a transfer. To give up on a missing record, write `else fail`, with a failure of your own such as `data NoSuchOrder {}`:
+```stet
+shop.transaction((edit tx) => {
+  tx.update(from, (edit order) => order.cents -= 300)
+  cents = tx.get(to)?.cents else fail NoSuchOrder {}
+  tx.update(to, (edit order) => order.cents += 300)
+  cents + 300
+})
+```
+
 - **If the block fails,** the transaction is rolled back, and fails in the same way. Deleted records come back with their ids, values and links, and every other edit is undone. An id that was undone is missing, and its number isn't used again. A link that was undone panics. A refused call that the block catches changes nothing.
 - **Required links are checked at commit,** and every other refusal is immediate. If any record lacks one, the transaction is rolled back and fails with `Incomplete`. Its `gaps` each have a `record` and a `link`, in the order that the links were declared and then oldest record first. Without the `set_link` above, it prints `can't commit without the required links: departments #1 lacks "led by"`.
 - **Transactions nest.** An inner rollback undoes only the inner edits, and an outer one undoes them all. Only the outermost commit checks required links.

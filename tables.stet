@@ -205,6 +205,9 @@ pub fn Catalog.apply(edit self, plan: Plan) fails Stale | LinkError uses Random 
 // Runs the block as one transaction, and returns its result. If the block fails, all that it did to
 // the catalog is undone, and this fails in the same way. Transactions may be nested.
 //
+// A block that returns anything commits, even if it gives up by returning none. To undo its edits,
+// give up with `else fail`.
+//
 // Records may lack required links until the outermost block ends. If any still does, the
 // transaction is undone, and fails with Incomplete.
 //
