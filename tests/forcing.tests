@@ -193,3 +193,29 @@ test "a transaction can force a required link, and commits only if it's set agai
 
   expect not s.shop.has(s.ann) and s.shop.target(b.sent_to, b.invoice) == s.bob
 }
+
+test "a forced plan that a required link stops is refused with the chain to the first such link" {
+  var (s, b) = invoiced()
+  s.shop.require_link(b.sent_to)
+  if each(false, true) { s.shop.require_link(s.bills) }
+  plan = s.shop.plan_forced_delete(s.ann)
+  expect message_of(() => s.shop.apply(plan))
+    == "can't delete customers #1: it's blocked by invoices #1 (sent to: customers #1), "
+      + "and that link is required"
+
+  expect_untouched(s, b)
+}
+
+test "that refusal passes over a nearer blocking link that isn't required" {
+  var (s, b) = invoiced()
+  s.shop.require_link(s.bills)
+  plan = s.shop.plan_forced_delete(s.ann)
+  expect message_of(() => s.shop.apply(plan))
+    == "can't delete customers #1: it cascades to orders #1 (placed by: customers #1), "
+      + "then it's blocked by invoices #1 (bills: orders #1), and that link is required"
+
+  expect_untouched(s, b)
+
+  s.shop.update(s.bob, (edit customer) => customer.name = "Robert")
+  expect s.shop.apply(plan) fails Stale {}
+}
