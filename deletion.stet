@@ -173,8 +173,19 @@ internal fn plan_forced(graph: Graph, roots: [RecordId]) -> Plan fails Missing {
   doomed.into_plan(graph, roots, blocking)
 }
 
-internal fn apply(edit graph: Graph, previewed: Plan) fails Stale | LinkError {
+internal fn apply(edit graph: Graph, previewed: Plan) fails Stale | Blocked | LinkError {
   claim if previewed.revision != old graph.revision { fails Stale }
+
+  // Whatever stops a plan that isn't stale shows a real chain, from a record that was asked for to
+  // a survivor.
+  claim succeeds or (fails Stale) or (fails Blocked)
+  claim if fails Blocked(refusal) {
+    is_path(graph, previewed.roots, refusal.chain)
+      and graph.holds_as(refusal.chain[refusal.chain.size - 1], :block)
+      and previewed.deletes(refusal.chain[refusal.chain.size - 1].target)
+      and not previewed.deletes(refusal.blocker())
+  }
+
   claim if plan(old graph, previewed.roots) returns fresh and identical(fresh, previewed) {
     succeeds
   }

@@ -256,7 +256,24 @@ fn Both.apply(edit self) {
   pending = copy @pending else return
   var next = copy @model
   next.delete(pending.roots, pending.is_forced)
-  @settle(is_accepted(() => @shop.apply(pending.plan)), pending.state == @state, next)
+  is_fresh = pending.state == @state
+  @shop.apply(pending.plan) catch e {
+    expect (e is Stale(_)) == not is_fresh
+    expect (e is Blocked(_)) == is_fresh
+    if e is Blocked(refusal) { @check_forced_refusal(pending, refusal) }
+    return @settle(false, is_fresh, next)
+  }
+
+  @settle(true, is_fresh, next)
+}
+
+// It has to show the first required link in the plan's list, by a shortest chain.
+fn Both.check_forced_refusal<Tables: Owned>(self, pending: Pending, refusal: Blocked) {
+  last = refusal.chain[refusal.chain.size - 1]
+  expect pending.plan.blocking.first_where(it => @model.rules[it.link].is_required) == last
+  expect refusal.blocker() == last.referrer
+  check_chain(@model, pending.roots, refusal.chain)
+  expect refusal.chain.size == @model.doomed(pending.roots)[last.target] + 1
 }
 
 fn Both.compare<Tables: Holds<T>, T: Priced>(
