@@ -1,12 +1,12 @@
 # Notes
 
 ## Open questions about the spec
-- **What should forcing do to a blocking link that's also required?** The ticket clears every blocking link, but it doesn't name rule 7, so that rule wins where they clash. The forced plan is made as usual. Outside a transaction, `apply` refuses it with `LinkError.required`, as `clear_link` would. Inside one it's applied, and the survivors need new targets by the commit. So `apply` has a second kind of failure, and a caller that declares just `fails Stale` has to add it. The other way is to refuse when planning, but a plan can be made outside a transaction and applied inside, or the reverse, so only `apply` knows.
+None.
 
 ## Rules that must always hold
 1. No link ever points at a missing record, even inside a transaction.
 2. A deletion removes the records that I named and those that cascade from them, and nothing else. Even a forced one never deletes a record for blocking it. It does just what its preview showed.
-3. A deletion that I haven't forced is blocked exactly when a record that would survive it has a blocking link to one that wouldn't, and the refusal shows the chain from a record that I named to that survivor.
+3. A deletion that I haven't forced is blocked exactly when a record that would survive it has a blocking link to one that wouldn't. Every deletion that a survivor stops, forced or not, shows a real chain from a record that I named to that survivor.
 4. A plan never acts on a state other than the one that it was made in. One made before a later edit is rejected as stale, unless that edit has been undone. One made after an edit that was undone is stale, whatever edits follow.
 5. A call that's refused changes nothing.
 6. An id never finds another record, even if its own was deleted or undone, or is in another catalog. Nor does a link ever act as another link. Across catalogs, and edits that were undone with a copy, this rule and rule 4 rest on chance: one in 2^63 for a pair of ids, a pair of links, or a plan and a state.
@@ -31,10 +31,10 @@
 - A copy made inside a transaction stays inside that transaction. It can be put back there. One that's kept afterward never commits, so its required links are never checked. A transaction panics if its block ends with any other catalog in place.
 - Values that can't be copied have their own kind of table, which `Table.new_unique` makes. Inside a transaction, updating one of its records panics.
 - A record's own link to itself never blocks its deletion.
-- If several survivors block a deletion, the refusal shows one whose chain is shortest.
+- If several survivors block an ordinary deletion, the refusal shows one whose chain is shortest.
 - A forced plan clears each blocking link from a survivor to a record that it deletes. It lists those apart from the links that clear by their own rule, and last in its preview. Those that point nearest to a named record come first.
 - If nothing blocks a deletion, its forced plan is just like the ordinary one. Forcing is for that one plan, and changes no link's rule.
-- Outside a transaction, applying a forced plan is refused if it would clear a required link, and the refusal names the first such link in its list. A stale plan is refused as stale first.
+- A required link wins over forcing. Outside a transaction, a forced plan that would clear one is refused when it's applied. The refusal shows the first such link in the plan's list, by a shortest chain. A stale plan is refused as stale first. Inside a transaction the plan is applied and the commit checks, and a refused commit lists its gaps without chains.
 - Naming a record twice in one deletion is the same as naming it once. Giving one link twice in an insert is refused.
 - `ids` and `referrers` list the oldest record first.
 - Names of tables and links are only for messages, and needn't be different.

@@ -74,7 +74,7 @@ The catalog keeps each link beside its record. An `Id` in one of your own fields
 | `plan_delete(id)` | Returns a `Plan`, and changes nothing. | `Missing`, `Blocked` |
 | `plan_delete_all([id.record, …])` | Plans one deletion of several records, from any tables. | `Missing`, `Blocked` |
 | `plan_forced_delete(id)`, `plan_forced_delete_all([id.record, …])` | The same, but a link that would block is cleared. | `Missing` |
-| `apply(plan)` | Does what the plan lists. | `Stale`, and `LinkError` if it forces a required link |
+| `apply(plan)` | Does what the plan lists. | `Stale`, and `Blocked` if it forces a required link |
 | `transaction((edit tx) => …)` | Runs the block, whole or not at all, and returns its result. | `Incomplete`, or what the block fails with |
 | `is_in_transaction()` | Says whether one is open. | |
 | `id_of<T>(record)` | Gives a type to a `RecordId` from a plan or a refusal. | |
@@ -99,7 +99,11 @@ clear the blocking link of invoices #1 (bills: orders #1)
 ```
 `blocking` has those links, which aren't in `cleared`. Those that point nearest to a named record come first. If nothing blocks the deletion, the plan is just like the ordinary one. Forcing is for that one plan, and the links keep their rules. It takes about as long as if they were links that clear.
 
-**Forcing doesn't override `require_link`.** Outside a transaction, `apply` refuses a plan that would clear a required link, with `LinkError.required`, and changes nothing. Apply it in a transaction, and give those records new targets before the commit:
+**Forcing doesn't override `require_link`.** Outside a transaction, `apply` refuses a plan that would clear a required link, and changes nothing. It fails with a `Blocked` whose `is_forced` is true. That shows the first required link in `blocking`, and a shortest chain to it:
+```text
+can't delete customers #1: it's blocked by invoices #1 (sent to: customers #1), and that link is required
+```
+Apply it in a transaction, and give those records new targets before the commit:
 ```stet
 shop.transaction((edit tx) => {
   invoices = tx.referrers(sent_to, ann)
@@ -158,6 +162,7 @@ All of these rules are for calls that return, and say nothing about one that pan
 - A plan, forced or not, deletes the records that were asked for and all that cascade from them, and nothing else. Planning always ends, whatever circles there are.
 - An ordinary plan is refused exactly when a record that was asked for is missing, or one that would survive has a blocking link to one that wouldn't. A `Blocked` has a real chain, from a record that was asked for to such a survivor.
 - A forced plan is refused only if a record that was asked for is missing. Its `blocking` has just the blocking links from survivors to the records that it deletes. An ordinary plan's is empty.
+- A plan that isn't stale is refused only with a `Blocked`. That has a real chain, from a record that was asked for to a survivor, and ends at the first required link in `blocking`.
 - Applying a plan removes just the records and links that it lists, along with those records' own links. A survivor only loses links whose rule is `:clear`, and the blocking links that the plan lists. No other edit removes a record, though a rollback removes those that it undoes.
 - A rollback restores just the records, links and requirements that its transaction began with. A plan that was made after an edit that it undid stays stale, unless you put back a copy.
 - A commit is refused exactly when it's the outermost and a record lacks a required link, and it lists just those records and links. Beginning and committing change no record or link, and make no plan stale.

@@ -3,7 +3,7 @@
 // Planning follows every cascade before it looks at any other link. Deciding on the way would let a
 // record block a deletion that's about to reach it by a longer path.
 
-import ./graph { Graph, LinkError, Missing }
+import ./graph { Graph, Missing }
 import ./ids { Names, RecordId, Reference }
 import ./relation { OnDelete }
 import ./revision { Revision }
@@ -50,8 +50,11 @@ Stale is Shown {
 // A record that would survive the deletion has a blocking link to one that wouldn't.
 pub type Blocked {
   // The first reference points at a record that was asked for, and each of the others points at the
-  // referrer before it. The last one blocks, and the rest cascade. No such chain is shorter.
+  // referrer before it. The last one blocks, and the rest cascade. No chain to that last reference
+  // is shorter.
   pub readonly chain: List<Reference>,
+  // Whether the plan was forced. If so, the last link blocks it only because it's required.
+  pub readonly is_forced: Bool,
   names: Frozen<Names>,
 } where not chain.is_empty()
 
@@ -62,7 +65,9 @@ Blocked is Shown {
       message.add("it cascades to {@names.reference(cascade)}, then ")
     }
 
-    message + "it's blocked by {@names.reference(@chain[@chain.size - 1])}"
+    message.add("it's blocked by {@names.reference(@chain[@chain.size - 1])}")
+    if @is_forced { message.add(", and that link is required") }
+    message
   }
 }
 
@@ -122,7 +127,7 @@ internal fn plan(graph: Graph, roots: [RecordId]) -> Plan fails Missing | Blocke
 
   doomed = follow_cascades(graph, roots)
   if doomed.broken_references(graph, :block).first() is some(nearest) {
-    fail Blocked { chain: doomed.chain_to(nearest), names: graph.names }
+    fail Blocked { chain: doomed.chain_to(nearest), is_forced: false, names: graph.names }
   }
 
   doomed.into_plan(graph, roots, [])
@@ -173,7 +178,7 @@ internal fn plan_forced(graph: Graph, roots: [RecordId]) -> Plan fails Missing {
   doomed.into_plan(graph, roots, blocking)
 }
 
-internal fn apply(edit graph: Graph, previewed: Plan) fails Stale | Blocked | LinkError {
+internal fn apply(edit graph: Graph, previewed: Plan) fails Stale | Blocked {
   claim if previewed.revision != old graph.revision { fails Stale }
 
   // Whatever stops a plan that isn't stale shows a real chain, from a record that was asked for to
@@ -186,12 +191,19 @@ internal fn apply(edit graph: Graph, previewed: Plan) fails Stale | Blocked | Li
       and not previewed.deletes(refusal.blocker())
   }
 
+  // It ends at the first required link in the plan's list.
+  claim if fails Blocked(refusal) {
+    refusal.is_forced
+      and previewed.blocking.first_where(it => graph.is_required(it.link))
+        == refusal.chain[refusal.chain.size - 1]
+  }
+
   claim if plan(old graph, previewed.roots) returns fresh and identical(fresh, previewed) {
     succeeds
   }
 
   claim if plan_forced(old graph, previewed.roots) returns fresh and identical(fresh, previewed) {
-    if (old graph).can_clear(previewed.blocking) { succeeds } else { fails LinkError }
+    if (old graph).can_clear(previewed.blocking) { succeeds } else { fails Blocked }
   }
 
   claim if fails {
@@ -237,6 +249,13 @@ internal fn apply(edit graph: Graph, previewed: Plan) fails Stale | Blocked | Li
       or current.cleared != previewed.cleared
       or current.blocking != previewed.blocking {
     fail Stale {}
+  }
+
+  // A required link wins over forcing. In a transaction, that's left to the commit.
+  if not graph.journal.is_open()
+      and current.blocking.first_where(it => graph.is_required(it.link)) is some(required) {
+    chain = follow_cascades(graph, previewed.roots).chain_to(required)
+    fail Blocked { chain, is_forced: true, names: graph.names }
   }
 
   doomed = current.deleted.map(deletion => deletion.record)

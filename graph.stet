@@ -180,6 +180,8 @@ internal fn Graph.has_link(self, link: LinkId) -> Bool {
   link.number < @links.size and @links[link.number].id == link
 }
 
+internal fn Graph.is_required(self, link: LinkId) -> Bool { @links[link.number].is_required }
+
 // Fails unless the record exists, and is in that table.
 internal fn Graph.check_exists(self, record: RecordId, table: Size) fails Missing {
   claim succeeds == @has_in(record, table)
@@ -389,10 +391,9 @@ internal fn Graph.touch(edit self, record: RecordId, table: Size) fails Missing 
 }
 
 // Removes the records, and every reference from or to them. `forced` has those that survivors lose
-// against their link's rule. If one is required, that's refused, or in a transaction left to the
-// commit.
-internal fn Graph.remove(edit self, take doomed: List<RecordId>, forced: [Reference])
-    fails LinkError {
+// against their link's rule. Any that are required are left for the commit to check.
+internal fn Graph.remove(edit self, take doomed: List<RecordId>, forced: [Reference]) {
+  proved require @can_clear(forced)
   proved require every record in doomed { @records.has(record) }
   proved require every it: Reference {
     if @holds(it) and doomed.has(it.target) {
@@ -400,21 +401,16 @@ internal fn Graph.remove(edit self, take doomed: List<RecordId>, forced: [Refere
     }
   }
 
-  claim succeeds == (old self).can_clear(forced)
-  claim if succeeds {
-    every record: RecordId {
-      @records.has(record) == ((old @records).has(record) and not doomed.has(record))
-    }
+  claim every record: RecordId {
+    @records.has(record) == ((old @records).has(record) and not doomed.has(record))
   }
 
-  claim if succeeds {
-    every it: Reference {
-      @holds(it)
-        == ((old self).holds(it) and not doomed.has(it.referrer) and not doomed.has(it.target))
-    }
+  claim every it: Reference {
+    @holds(it)
+      == ((old self).holds(it) and not doomed.has(it.referrer) and not doomed.has(it.target))
   }
 
-  claim if succeeds { @revision.count > old @revision.count }
+  claim @revision.count > old @revision.count
 
   for done, it in forced {
     invariant @journal.has_history_of(old @journal)
@@ -431,9 +427,7 @@ internal fn Graph.remove(edit self, take doomed: List<RecordId>, forced: [Refere
         }
     }
 
-    if not @links[it.link.number].is_required { continue }
-    if not @journal.is_open() { fail LinkError.required(@names.link(it.link)) }
-    @journal.defer(Gap { record: it.referrer, link: it.link })
+    if @is_required(it.link) { @journal.defer(Gap { record: it.referrer, link: it.link }) }
   }
 
   prove every relation in @links {

@@ -3,11 +3,11 @@
 
 part proofs/transactions
 
-import ./graph { Graph, Incomplete, LinkError, Pointer }
+import ./graph { Graph, Incomplete, Pointer }
 import ./ids { Gap }
 import ./originals { Step }
 import ./tables {
-  Catalog, Deletion, Holds, Id, Link, LinkTo, OnDelete, Plan, RecordId, Reference, Table,
+  Blocked, Catalog, Deletion, Holds, Id, Link, LinkTo, OnDelete, Plan, RecordId, Reference, Table,
 }
 
 // With two tables, a link can stay in its table or leave it, and an edit could hit the wrong one.
@@ -239,7 +239,7 @@ pub fn force_then_apply(edit catalog: Catalog<Project>, records: [RecordId]) {
   spec before = old catalog.graph
 
   claim if (old catalog).plan_forced_delete_all(records) returns preview {
-    if before.can_clear(preview.blocking) { succeeds } else { fails LinkError }
+    if before.can_clear(preview.blocking) { succeeds } else { fails Blocked }
   }
 
   // No record is deleted for blocking. Each one that goes was named, or cascades from one that

@@ -196,8 +196,8 @@ pub fn Catalog.plan_forced_delete_all(self, records: [RecordId]) -> Plan fails M
 }
 
 // Does all that the plan lists, or fails if the catalog has been edited since the plan was made.
-// Like `clear_link`, a forced plan can clear a required link only inside a transaction.
-pub fn Catalog.apply(edit self, plan: Plan) fails Stale | Blocked | LinkError uses Random {
+// A forced plan can clear a required link only inside a transaction, and is Blocked outside one.
+pub fn Catalog.apply(edit self, plan: Plan) fails Stale | Blocked uses Random {
   deletion.apply(edit @graph, plan)
   remove_values(edit @tables, @removers, plan.deleted)
 }

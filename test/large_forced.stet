@@ -1,6 +1,6 @@
 // Forcing a deletion past many blocking links has to cost about what clearing them by rule does.
 
-import tables { Catalog, Holds, Id, Incomplete, Link, OnDelete, Table }
+import tables { Blocked, Catalog, Holds, Id, Incomplete, Link, OnDelete, Table }
 
 const order_count = 100_000
 
@@ -100,6 +100,10 @@ fn force_required_links() {
   s.shop.require_link(s.sent_to)
   plan = s.shop.plan_forced_delete(s.ann)
 
+  var chain_size = 0
+  s.shop.apply(plan) catch Blocked(refusal) { chain_size = refusal.chain.size }
+  check_sizes("the refused plan", [chain_size], [1])
+
   var gap_count = 0
   s.shop.transaction((edit tx) => tx.apply(plan)) catch Incomplete(refusal) {
     gap_count = refusal.gaps.size
@@ -116,5 +120,5 @@ fn force_required_links() {
 
 fn main() {
   compare_with_a_link_that_clears()
-  _ = timed("required links, rolled back and then set again", force_required_links)
+  _ = timed("required links: refused, rolled back and then set again", force_required_links)
 }

@@ -205,7 +205,7 @@ fn Both.plan(edit self, roots: [RecordId]) {
     match e {
       Missing(missing) => expect roots.has(missing.record) and not @model.rows.has(missing.record)
       Blocked(refusal) => {
-        expect not is_missing and not is_forced
+        expect not is_missing and not is_forced and not refusal.is_forced
         check_chain(@model, roots, refusal.chain)
         expect blocking.has(refusal.chain[refusal.chain.size - 1])
         expect blocking.map(it => doomed[it.target] + 1).min() == refusal.chain.size
@@ -271,7 +271,7 @@ fn Both.apply(edit self) {
 fn Both.check_forced_refusal<Tables: Owned>(self, pending: Pending, refusal: Blocked) {
   last = refusal.chain[refusal.chain.size - 1]
   expect pending.plan.blocking.first_where(it => @model.rules[it.link].is_required) == last
-  expect refusal.blocker() == last.referrer
+  expect refusal.is_forced and refusal.blocker() == last.referrer
   check_chain(@model, pending.roots, refusal.chain)
   expect refusal.chain.size == @model.doomed(pending.roots)[last.target] + 1
 }

@@ -1,6 +1,6 @@
 // A forced plan clears the links that would block it.
 
-import tables { Blocked, Gap, Id, Incomplete, Link, LinkError, Stale }
+import tables { Blocked, Gap, Id, Incomplete, Link, RecordId, Stale }
 import ./businesses { GaveUp }
 import ./shop { Customer, Invoice, Order, Sample, deleted_by, message_of, reference, sample }
 
@@ -156,12 +156,20 @@ test "outside a transaction, a required link can't be forced, wherever the plan 
     s.shop.plan_forced_delete(s.ann)
   }
 
-  expect s.shop.apply(plan) fails LinkError.required("bills")
+  expect s.shop.apply(plan) fails Blocked {
+    chain: [reference(s.order, s.placed_by, s.ann), reference(b.invoice, s.bills, s.order)],
+    is_forced: true,
+    ..,
+  }
+
   expect_untouched(s, b)
 
   s.shop.require_link(b.sent_to)
   expect s.shop.apply(plan) fails Stale {}
-  expect s.shop.apply(s.shop.plan_forced_delete(s.ann)) fails LinkError.required("sent to")
+  expect s.shop.apply(s.shop.plan_forced_delete(s.ann)) fails Blocked {
+    chain: [reference(b.invoice, b.sent_to, s.ann)],
+    ..,
+  }
 }
 
 test "a required link doesn't stop a forced plan that leaves it alone, or deletes its record" {
@@ -178,7 +186,9 @@ test "a transaction can force a required link, and commits only if it's set agai
   var (s, b) = invoiced()
   s.shop.require_link(b.sent_to)
   plan = s.shop.plan_forced_delete(s.ann)
-  expect s.shop.apply(plan) fails LinkError.required("sent to")
+  var survivor: RecordId? = none
+  s.shop.apply(plan) catch Blocked(refusal) { survivor = refusal.blocker() }
+  expect survivor == b.invoice.record
   expect s.shop.transaction((edit tx) => tx.apply(plan)) fails Incomplete {
     gaps: [Gap { record: b.invoice.record, link: b.sent_to.id }],
     ..,
