@@ -278,7 +278,7 @@ fn follow_cascades(graph: Graph, roots: [RecordId]) -> Doomed {
   }
 
   while next < doomed.deletions.size {
-    decreases graph.records.size + roots.size - next
+    decreases graph.records.members.size + roots.size - next
     invariant every root in roots { not doomed.spares(root) }
     invariant doomed.is_justified(graph, roots)
     invariant every it: Reference {
@@ -286,7 +286,7 @@ fn follow_cascades(graph: Graph, roots: [RecordId]) -> Doomed {
     }
 
     // No record is listed twice, so the list can't outgrow the catalog, whatever circles it has.
-    proof pigeonhole(doomed.deletions, it => it.record, graph.records.keys() + roots)
+    proof pigeonhole(doomed.deletions, it => it.record, graph.records.members.keys() + roots)
     target = doomed.deletions[next].record
     references = graph.references_to(target, :cascade)
     for done, reference in references {

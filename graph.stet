@@ -5,9 +5,10 @@ import ./ids { Gap, LinkId, Names, RecordId, Reference }
 import ./journal { Journal, State }
 import ./relation { Cut, OnDelete, Relation }
 import ./revision { Revision }
+import ./shrinking { ShrinkingSet }
 
 internal type Graph {
-  internal readonly records: Set<RecordId> = Set(),
+  internal readonly records: ShrinkingSet<RecordId> = ShrinkingSet.new(),
   internal readonly links: List<Relation> = [],
   // For each table, the last number that it gave to a record.
   last_numbers: List<Int> = [],
@@ -21,12 +22,14 @@ internal type Graph {
   claim every number, relation in @links { relation.id.number == number }
   // No link points at a missing record, or starts from one.
   claim every relation in @links {
-    every referrer, target in relation.targets { @records.has(referrer) and @records.has(target) }
+    every referrer, target in relation.targets.entries {
+      @records.has(referrer) and @records.has(target)
+    }
   }
   // No record lacks a required link, unless a transaction is open and its commit will check.
   claim every relation in @links {
     if relation.is_required {
-      relation.on_delete != :clear and every record in @records {
+      relation.on_delete != :clear and every record in @records.members {
         if record.table == relation.from_table and not relation.targets.has(record) {
           @journal.is_open() and @journal.deferred.has(Gap { record, link: relation.id })
         }
@@ -55,7 +58,7 @@ internal type Graph {
     }
   }
   // A deleted record never comes back, except by a rollback.
-  claim every record in @records { was_issued(@last_numbers, record) }
+  claim every record in @records.members { was_issued(@last_numbers, record) }
   claim every method except [roll_back] {
     every record: RecordId {
       if (old self).has_deleted(record) { @has_deleted(record) }
@@ -96,7 +99,7 @@ internal type Graph {
   // A new record's id has that whole stamp, so an id from elsewhere can match it only by that
   // chance.
   claim every method except [roll_back] {
-    every record in @records {
+    every record in @records.members {
       (old @records).has(record) or record.stamp == @revision.stamp
     }
   }
@@ -199,7 +202,7 @@ internal fn Graph.require_link(edit self, link: LinkId) fails LinkError {
 
   claim succeeds
     == (before.on_delete != :clear
-      and (@journal.is_open() or every record in old @records {
+      and (@journal.is_open() or every record in old @records.members {
         if record.table == before.from_table { before.targets.has(record) }
       }))
 
@@ -213,13 +216,13 @@ internal fn Graph.require_link(edit self, link: LinkId) fails LinkError {
 
   relation = @links[link.number]
   if relation.on_delete == :clear { fail LinkError.cleared_on_delete(@names.link(link)) }
-  for record in @records {
+  for record in @records.members {
     invariant @journal.has_history_of(old @journal)
     invariant every it: Gap {
       if (old @journal).deferred.has(it) { @journal.deferred.has(it) }
     }
 
-    invariant every it in @records {
+    invariant every it in @records.members {
       if not _rest.has(it) and it.table == relation.from_table and not relation.targets.has(it) {
         @journal.is_open() and @journal.deferred.has(Gap { record: it, link })
       }
@@ -431,13 +434,13 @@ internal fn Graph.remove(edit self, take doomed: List<RecordId>, forced: [Refere
   }
 
   prove every relation in @links {
-    every referrer, target in relation.targets {
+    every referrer, target in relation.targets.entries {
       @holds(Reference { referrer, link: relation.id, target })
     }
   }
 
   prove every relation in @links {
-    every referrer, target in relation.targets {
+    every referrer, target in relation.targets.entries {
       if relation.is_required and doomed.has(target) and not doomed.has(referrer) {
         @journal.is_open() and @journal.deferred.has(Gap { record: referrer, link: relation.id })
       }
@@ -610,11 +613,11 @@ spec fn was_issued(last_numbers: [Int], record: RecordId) -> Bool {
 
 // What a graph claims of its records and links, apart from their gaps.
 spec fn is_sound(state: State, last_numbers: [Int]) -> Bool {
-  (every record in state.records { was_issued(last_numbers, record) })
+  (every record in state.records.members { was_issued(last_numbers, record) })
     and every number, relation in state.links {
       relation.id.number == number
         and not (relation.is_required and relation.on_delete == :clear)
-        and every referrer, target in relation.targets {
+        and every referrer, target in relation.targets.entries {
           state.records.has(referrer) and state.records.has(target)
         }
     }

@@ -3,6 +3,7 @@
 import ./ids { Gap, RecordId }
 import ./relation { Cut, Relation, is_cut }
 import ./revision { Revision }
+import ./shrinking { ShrinkingSet }
 
 // One edit of a graph. A link is given by its number.
 //   declared  A link was added, as the last one.
@@ -18,7 +19,7 @@ internal type Change =
   | removed(List<RecordId>, List<Cut>)
 
 // A graph's records and links at one moment. Only proofs keep these.
-internal spec data State { records: Set<RecordId>, links: List<Relation> }
+internal spec data State { records: ShrinkingSet<RecordId>, links: List<Relation> }
 
 // Where a transaction began.
 internal data Savepoint {
@@ -69,7 +70,7 @@ internal fn Journal.begin(
   edit self,
   id: Revision,
   revision: Revision,
-  _records: Set<RecordId>,
+  _records: ShrinkingSet<RecordId>,
   _links: [Relation],
 ) {
   spec state = State { records: _records, links: _links }
@@ -86,7 +87,7 @@ internal fn Journal.begin(
 internal fn Journal.note(
   edit self,
   take change: Change,
-  _records: Set<RecordId>,
+  _records: ShrinkingSet<RecordId>,
   _links: [Relation],
 ) {
   spec state = State { records: _records, links: _links }
@@ -141,7 +142,7 @@ internal fn Journal.commit(edit self) {
 // Undoes the innermost transaction, and returns the revision that it began at.
 internal fn Journal.roll_back(
   edit self,
-  edit records: Set<RecordId>,
+  edit records: ShrinkingSet<RecordId>,
   edit links: List<Relation>,
 ) -> Revision {
   require @is_open()
@@ -166,7 +167,7 @@ internal fn Journal.roll_back(
 
 fn Change.undo(
   self,
-  edit records: Set<RecordId>,
+  edit records: ShrinkingSet<RecordId>,
   edit links: List<Relation>,
   before: ProofOnly<State>,
 ) {
@@ -234,7 +235,7 @@ spec fn Journal.state_at(self, change_count: Int) -> State {
   } else if @savepoints.size > 0 {
     @savepoints[0].state
   } else {
-    State { records: Set(), links: [] }
+    State { records: ShrinkingSet.new(), links: [] }
   }
 }
 

@@ -1,6 +1,7 @@
 // What one table's records held before the open transactions changed them.
 
 import ./ids { RecordId }
+import ./shrinking { ShrinkingMap }
 
 // Every table takes these steps along with its catalog.
 internal type Step = begin | commit | roll_back
@@ -30,7 +31,7 @@ internal fn Originals.begin_all(edit self, depth: Size) {
   @levels = List.filled_by(depth, _ => Map<RecordId, T?>())
 }
 
-internal fn Originals.follow(edit self, step: Step, edit values: Map<RecordId, T>) {
+internal fn Originals.follow(edit self, step: Step, edit values: ShrinkingMap<RecordId, T>) {
   claim @has_followed(step, values, old self, old values)
 
   match step {
@@ -63,7 +64,7 @@ fn merge<T: Owned>(edit outer: Map<RecordId, T?>, take inner: Map<RecordId, T?>)
   }
 }
 
-fn restore<T: Owned>(edit values: Map<RecordId, T>, take level: Map<RecordId, T?>) {
+fn restore<T: Owned>(edit values: ShrinkingMap<RecordId, T>, take level: Map<RecordId, T?>) {
   claim every record: RecordId {
     if level.has(record) {
       holds(values, record, level[record])
@@ -74,7 +75,7 @@ fn restore<T: Owned>(edit values: Map<RecordId, T>, take level: Map<RecordId, T?
 
   for record, original in take level {
     match take original {
-      some(value) => values[record] = value
+      some(value) => values.set(record, value)
       none => { _ = values.swap_remove(record) }
     }
   }
@@ -84,9 +85,9 @@ fn restore<T: Owned>(edit values: Map<RecordId, T>, take level: Map<RecordId, T?
 internal spec fn Originals.has_followed(
   self,
   step: Step,
-  values: Map<RecordId, T>,
+  values: ShrinkingMap<RecordId, T>,
   before: Originals<T>,
-  old_values: Map<RecordId, T>,
+  old_values: ShrinkingMap<RecordId, T>,
 ) -> Bool {
   depth = before.levels.size
   match step {
@@ -122,9 +123,13 @@ internal spec fn Originals.has_followed(
 }
 
 // Whether the record has that value, or is absent if that's none.
-internal spec fn holds<T: Owned>(values: Map<RecordId, T>, record: RecordId, value: T?) -> Bool {
+internal spec fn holds<T: Owned>(
+  values: ShrinkingMap<RecordId, T>,
+  record: RecordId,
+  value: T?,
+) -> Bool {
   match value {
-    some(it) => values.has(record) and identical(values[record], it)
+    some(it) => values.has(record) and identical(values.at(record), it)
     none => not values.has(record)
   }
 }
@@ -132,9 +137,9 @@ internal spec fn holds<T: Owned>(values: Map<RecordId, T>, record: RecordId, val
 // Whether rolling back any of that many transactions would restore just what it would have before.
 internal spec fn Originals.restores_like(
   self,
-  values: Map<RecordId, T>,
+  values: ShrinkingMap<RecordId, T>,
   before: Originals<T>,
-  old_values: Map<RecordId, T>,
+  old_values: ShrinkingMap<RecordId, T>,
   depth: Int,
 ) -> Bool {
   every level in 0..depth {

@@ -244,7 +244,7 @@ pub fn force_then_apply(edit catalog: Catalog<Project>, records: [RecordId]) {
 
   // No record is deleted for blocking. Each one that goes was named, or cascades from one that
   // goes.
-  claim every record in before.records {
+  claim every record in before.records.members {
     catalog.graph.records.has(record) or records.has(record) or any it: Reference {
       it.referrer == record
         and before.holds_as(it, :cascade)

@@ -1,6 +1,7 @@
 // One declared link, with an index of its references in each direction.
 
 import ./ids { LinkId, RecordId, Reference }
+import ./shrinking { ShrinkingMap, ShrinkingSet }
 
 // What deleting a link's target does to a record that points at it.
 //   cascade  The referrer is deleted too.
@@ -16,19 +17,19 @@ internal type Relation {
   // Whether every record in from_table has to have a target. The graph enforces it.
   internal is_required: Bool = false,
   // What each referrer points at.
-  internal readonly targets: Map<RecordId, RecordId> = Map(),
+  internal readonly targets: ShrinkingMap<RecordId, RecordId> = ShrinkingMap.new(),
   // The same references, by their target.
-  referrers: Map<RecordId, Set<RecordId>> = Map(),
+  referrers: ShrinkingMap<RecordId, ShrinkingSet<RecordId>> = ShrinkingMap.new(),
 }
   // Each reference joins the link's two tables, and is in both indexes.
-  claim every referrer, target in @targets {
+  claim every referrer, target in @targets.entries {
     referrer.table == @from_table
       and target.table == @to_table
       and @referrers.has(target)
-      and @referrers[target].has(referrer)
+      and @referrers.at(target).has(referrer)
   }
-  claim every target, referrers in @referrers {
-    every referrer in referrers { @targets.get(referrer) == target }
+  claim every target, referrers in @referrers.entries {
+    every referrer in referrers.members { @targets.get(referrer) == target }
   }
 
 // A reference that was dropped, and where it stood among its target's referrers. Plans list records
@@ -49,7 +50,7 @@ internal fn Relation.referrers_of(self, target: RecordId) -> List<RecordId> {
 
   if target.table != @to_table { return [] }  // Most links are ruled out here, without a lookup.
   referrers = @referrers.get(target) else return []
-  referrers.keys()
+  referrers.members.keys()
 }
 
 // Points the referrer at the target, in place of any earlier one.
@@ -61,8 +62,8 @@ internal fn Relation.set(edit self, referrer: RecordId, target: RecordId) {
   }
 
   @clear(referrer)
-  @targets[referrer] = target
-  @referrers.get_or_insert(target, Set()).add(referrer)
+  @targets.set(referrer, target)
+  @referrers.get_or_insert(target, ShrinkingSet.new()).add(referrer)
 }
 
 internal fn Relation.clear(edit self, referrer: RecordId) {
@@ -72,9 +73,9 @@ internal fn Relation.clear(edit self, referrer: RecordId) {
   }
 
   target = @targets.swap_remove(referrer) else return
-  edit others = @referrers[target]
+  edit others = @referrers.at(target)
   others.swap_remove(referrer)
-  if others.is_empty() { @referrers.swap_remove(target) }
+  if others.members.is_empty() { @referrers.swap_remove(target) }
 }
 
 // Drops every reference from or to any of the records.
@@ -96,7 +97,7 @@ fn Relation.forget(edit self, record: RecordId) {
   if record.table == @from_table { @clear(record) }
   if record.table != @to_table { return }
   referrers = @referrers.swap_remove(record) else return
-  for referrer in referrers { @targets.swap_remove(referrer) }
+  for referrer in referrers.members { @targets.swap_remove(referrer) }
 }
 
 // Does what `clear` does, and adds what's needed to undo that to the list.
@@ -109,7 +110,7 @@ internal fn Relation.cut(edit self, referrer: RecordId, edit cuts: List<Cut>) {
   claim @was_cut_into(cuts, old self, old cuts)
 
   target = @targets.get(referrer) else return
-  position = @referrers[target].position(referrer) else panic("it's in both indexes")
+  position = @referrers.at(target).members.position(referrer) else panic("it's in both indexes")
   cuts.push(Cut { reference: Reference { referrer, link: @id, target }, position })
   @clear(referrer)
 }
@@ -159,8 +160,8 @@ internal fn Relation.mend(edit self, cut: Cut) {
   @set(cut.reference.referrer, cut.reference.target)
 
   // The cut moved the last referrer into its gap. Removing that one moves this one there.
-  edit others = @referrers[cut.reference.target]
-  moved = others.key_at(cut.position)
+  edit others = @referrers.at(cut.reference.target)
+  moved = others.members.key_at(cut.position)
   others.swap_remove(moved)
   others.add(moved)
 }

@@ -16,8 +16,9 @@ test "cutting drops just what forgetting does, and mending restores every list's
   var forgetful = copy before, relation = copy before, cuts = List<Cut>()
   forgetful.forget_all(doomed)
   relation.cut_all(doomed, edit cuts)
-  expect relation.targets == forgetful.targets and relation.lists() == forgetful.lists()
+  expect relation.targets.entries == forgetful.targets.entries
+    and relation.lists() == forgetful.lists()
 
   for cut in reverse cuts { relation.mend(cut) }
-  expect relation.targets == before.targets and relation.lists() == before.lists()
+  expect relation.targets.entries == before.targets.entries and relation.lists() == before.lists()
 }

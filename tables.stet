@@ -11,6 +11,7 @@ import ./ids
 import ./originals { Originals, Step }
 import ./relation { Relation }
 import ./revision { Revision }
+import ./shrinking { ShrinkingMap }
 
 pub type RecordId = ids.RecordId
 pub type LinkId = ids.LinkId
@@ -49,7 +50,7 @@ pub type Table<T: Owned> {
   name: Text,
   // The catalog numbers a table when it first needs it.
   internal readonly number: Size? = none,
-  internal readonly values: Map<RecordId, T> = Map(),
+  internal readonly values: ShrinkingMap<RecordId, T> = ShrinkingMap.new(),
   internal readonly originals: Originals<T> = Originals.new(),
   // `update` takes any type of value, so it can't copy one by itself.
   copier: (fn(T) -> T)?,
@@ -75,7 +76,7 @@ fn copy_of<T: Copy>(value: T) -> T { copy value }
 fn Table.keep_original(edit self, record: RecordId) {
   if @originals.levels.is_empty() { return }
   copier = @copier else panic("a value that can't be copied can't be updated in a transaction")
-  if @originals.needs(record) { @originals.offer(record, copier(@values[record])) }
+  if @originals.needs(record) { @originals.offer(record, copier(@values.at(record))) }
 }
 
 // Says which field of your record of tables is the table of T. Both members have to name the same
@@ -134,7 +135,8 @@ pub fn Catalog.insert<Tables: Holds<T>, T: Owned>(
   // A closure can't move what it captures, but it can empty an optional.
   var unstored: T? = value
   edit_checked<Tables, T>(edit @tables, (edit table) => {
-    table.values[record] = unstored.take() else panic("edit_checked calls its closure only once")
+    stored = unstored.take() else panic("edit_checked calls its closure only once")
+    table.values.set(record, stored)
     table.originals.offer(record, none)
   })
 
@@ -150,7 +152,7 @@ pub fn Catalog.update<Tables: Holds<T>, T: Owned>(
   @graph.touch(id.record, @enroll<T>())
   edit_checked<Tables, T>(edit @tables, (edit table) => {
     table.keep_original(id.record)
-    change(edit table.values[id.record])
+    change(edit table.values.at(id.record))
   })
 }
 
@@ -245,11 +247,11 @@ pub fn Catalog.has<Tables: Holds<T>, T: Owned>(self, id: Id<T>) -> Bool {
   @table<T>().values.has(id.record)
 }
 
-pub fn Catalog.count<Tables: Holds<T>, T: Owned>(self) -> Size { @table<T>().values.size }
+pub fn Catalog.count<Tables: Holds<T>, T: Owned>(self) -> Size { @table<T>().values.entries.size }
 
 // Returns the ids of all the records of type T, oldest first.
 pub fn Catalog.ids<Tables: Holds<T>, T: Owned>(self) -> List<Id<T>> {
-  oldest_first<T>(@table<T>().values.keys())
+  oldest_first<T>(@table<T>().values.entries.keys())
 }
 
 // Gives a type to a record from a plan or a refusal. Returns none unless T's table has that record.
