@@ -28,6 +28,7 @@ None.
 - An inner rollback undoes only the inner edits. An outer one also undoes inner transactions that committed.
 - After a rollback, the ids that it undid are missing, and a link that it undid panics. Lists are in their old order, and so are a new plan's lines and a refusal's chain.
 - A transaction's time and memory follow what it touches. Only requiring a link looks through the records.
+- A copy's time and memory follow what the catalog holds now, whatever it once held. A copy that's made inside a transaction also holds what the open transactions would need to roll back.
 - A copy made inside a transaction stays inside that transaction. It can be put back there. One that's kept afterward never commits, so its required links are never checked. A transaction panics if its block ends with any other catalog in place.
 - Values that can't be copied have their own kind of table, which `Table.new_unique` makes. Inside a transaction, updating one of its records panics.
 - A record's own link to itself never blocks its deletion.

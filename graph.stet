@@ -497,7 +497,7 @@ internal fn Graph.commit(edit self) fails Incomplete {
   }
 
   if @journal.savepoints.size == 1 {
-    var gaps = @journal.deferred.keys().filter(gap => @has_gap(gap))
+    var gaps = @journal.deferred.members.keys().filter(gap => @has_gap(gap))
     gaps.sort_by(gap => (gap.link.number, gap.record.number))
     if not gaps.is_empty() { fail Incomplete { gaps, names: @names } }
   }

@@ -27,6 +27,7 @@ internal data Savepoint {
   id: Revision,
   revision: Revision,
   change_count: Size,
+  deferred_count: Size,
   state: ProofOnly<State>,
 }
 
@@ -34,9 +35,9 @@ internal type Journal {
   // One for each open transaction. The innermost is last.
   internal readonly savepoints: List<Savepoint> = [],
   changes: List<Change> = [],
-  // Each gap that was let through, so that a commit needn't search the tables. Some may since have
-  // been filled, deleted or undone.
-  internal readonly deferred: Set<Gap> = Set(),
+  // Each gap that was let through, oldest first, so that a commit needn't search the tables. Some
+  // may since have been filled or deleted.
+  internal readonly deferred: ShrinkingSet<Gap> = ShrinkingSet.new(),
   // The state after each change.
   states: ProofOnly<List<State>> = proof_only([]),
 }
@@ -52,7 +53,14 @@ internal type Journal {
   // A rollback can only bring back a gap that the outermost commit will check.
   claim every at, savepoint in @savepoints {
     every gap: Gap {
-      if savepoint.state.has_gap(gap) { at > 0 and @deferred.has(gap) }
+      if savepoint.state.has_gap(gap) {
+        at > 0 and @deferred.has_in_first(savepoint.deferred_count, gap)
+      }
+    }
+  }
+  claim every at, savepoint in @savepoints {
+    savepoint.deferred_count <= @deferred.members.size and every outer in 0..at {
+      @savepoints[outer].deferred_count <= savepoint.deferred_count
     }
   }
 
@@ -79,8 +87,13 @@ internal fn Journal.begin(
   claim @tracks(state), (old self).is_outside(self)
   claim identical(@began().state, state), @began().revision == revision
 
-  change_count = @changes.size
-  @savepoints.push(Savepoint { id, revision, change_count, state: proof_only(state) })
+  @savepoints.push(Savepoint {
+    id,
+    revision,
+    change_count: @changes.size,
+    deferred_count: @deferred.members.size,
+    state: proof_only(state),
+  })
 }
 
 // Call this after each edit.
@@ -162,6 +175,7 @@ internal fn Journal.roll_back(
   @changes.truncate(savepoint.change_count)
   @states = proof_only(@states[..savepoint.change_count])
   @commit()
+  @deferred.truncate(savepoint.deferred_count)
   savepoint.revision
 }
 

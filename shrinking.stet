@@ -46,6 +46,24 @@ internal fn ShrinkingSet.swap_remove(edit self, key: K) {
   if @peak.has_fallen_to(@members.size) { @members.shrink_to_fit() }
 }
 
+// Keeps at most that many members, from the start of the set's order.
+internal fn ShrinkingSet.truncate(edit self, count: Size) {
+  claim @members.size == min(count, old @members.size)
+  claim every at in 0..@members.size { @members.key_at(at) == (old @members).key_at(at) }
+
+  while @members.size > count {
+    decreases @members.size
+    invariant min(count, old @members.size) <= @members.size <= old @members.size
+    invariant every at in 0..@members.size { @members.key_at(at) == (old @members).key_at(at) }
+
+    @swap_remove(@members.key_at(@members.size - 1))
+  }
+}
+
+internal spec fn ShrinkingSet.has_in_first(self, count: Int, key: K) -> Bool {
+  @members.position(key) is some(at) and at < count
+}
+
 // The largest size that a removal has left, since the last shrink.
 type Peak { size: Size = 0 }
 
