@@ -22,6 +22,7 @@ None.
 - A plan is only for the state that it was made in. An unedited copy of that state accepts it, even if it's put back after other edits. An earlier copy, an edited one or another catalog rejects it, even if it holds the same records. (All catalogs that have never been edited are in one state.)
 - Ids and links belong to the catalog that made them, and to its later copies. In any other, an id is missing, and a link panics, even if that catalog declared one just like it.
 - A record's number, as in "customers #2", is only for people to read. A rollback never frees a number, but once a copy is put back a new record can get the same one, so compare whole ids.
+- A missing id that has a type is named by that type's table, so planning its deletion needs a catalog that holds the type. A record without its type is named by its table's position.
 - A required link can't have the rule `:clear`, and can't be made optional again. Only a rollback or a copy undoes the requirement.
 - Outside a transaction, each call commits by itself. A transaction commits if its block returns anything, even none. Only if the block fails is it rolled back, and it then fails in the same way.
 - Inside a transaction, a record may lack a required link. If any does at the outermost commit, that's rolled back and fails. The failure lists each such record with its link, in the order that the links were declared, and then oldest record first. Every other refusal is immediate, including that of requiring a `:clear` link.

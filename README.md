@@ -81,6 +81,8 @@ The catalog keeps each link beside its record. An `Id` in one of your own fields
 
 A `Plan` has the lists `deleted`, `cleared` and `blocking`. A `Blocked` has the `blocker()`, and the `chain` of references that leads to it. Both print as text, as the other failures do.
 
+A `Missing` names an `Id` by its type's table, as in "orders #1 doesn't exist", wherever the id came from. The two `plan_…_all` calls take records without their types, and name one by its table's position, in the order that the catalog first used its tables. That's always right for a record that was deleted or rolled back here. **For one that was undone with a copy, or is another catalog's, it can be the wrong table,** or "an unknown table" if there's none in that position. The failure's `record` is always the one that you gave.
+
 A deletion takes time in proportion to the references that it reaches, plus its records times the number of declared links. It doesn't depend on the size of the tables. Building a million linked records and deleting them all takes one or two seconds, and about 650 MB.
 
 ## Forcing a deletion

@@ -107,6 +107,8 @@ internal type Graph {
 // The record was deleted, or its id came from another catalog.
 pub type Missing { pub readonly record: RecordId, label: Text }
 
+internal fn Missing.new(record: RecordId, take label: Text) -> Missing { Missing { record, label } }
+
 Missing is Shown {
   fn text(self) -> Text { "{@label} doesn't exist" }
 }
@@ -190,7 +192,7 @@ internal fn Graph.check_exists(self, record: RecordId, table: Size) fails Missin
   claim succeeds == @has_in(record, table)
 
   if record.table != table or not @records.has(record) {
-    fail Missing { record, label: @names.record(record) }
+    fail Missing(record, @names.record_in(table, record))
   }
 }
 

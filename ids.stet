@@ -11,6 +11,9 @@ internal fn RecordId.new(table: Size, number: Int, stamp: Int) -> RecordId {
   RecordId { table: u32(table), stamp, number }
 }
 
+// As in "orders #7".
+internal fn RecordId.label(self, table_name: Str) -> Text { "{table_name} #{@number}" }
+
 // A declared link, between any two tables. Like a record's id, it has the stamp of the edit that
 // made it.
 pub type LinkId { internal number: Size, internal stamp: Int }
@@ -28,10 +31,13 @@ pub data Gap { record: RecordId, link: LinkId }
 // The names of a catalog's tables and links, in the order of their numbers.
 internal data Names { tables: List<Text> = [], links: List<Text> = [] }
 
-internal fn Names.record(self, record: RecordId) -> Text {
-  // A caller can pass an id from another catalog, which may have more tables than this one.
-  name = @tables.get(record.table) else return "#{record.number} of an unknown table"
-  "{name} #{record.number}"
+internal fn Names.record(self, record: RecordId) -> Text { @record_in(record.table, record) }
+
+// An id that was undone, or is another catalog's, may number its table differently. So a caller
+// that knows which table it's meant for says so.
+internal fn Names.record_in(self, table: Size, record: RecordId) -> Text {
+  name = @tables.get(table) else return "#{record.number} of an unknown table"
+  record.label(name)
 }
 
 internal fn Names.link(self, link: LinkId) -> Str { @links[link.number] }

@@ -41,6 +41,7 @@ test "a failure names its record or link" {
   expect message_of(() => { _ = s.shop.insert(Order { cents: 1 }, twice) })
     == `the link "placed by" was given twice`
 
-  expect message_of(() => { _ = empty_shop().plan_delete(s.ann) })
+  expect message_of(() => { _ = empty_shop().plan_delete(s.ann) }) == "customers #1 doesn't exist"
+  expect message_of(() => { _ = empty_shop().plan_delete_all([s.ann.record]) })
     == "#1 of an unknown table doesn't exist"
 }

@@ -38,6 +38,16 @@ test "another catalog's customer is named as a customer, in each call that takes
   expect message == "customers #1 doesn't exist"
 }
 
+test "without its type, another catalog's record is named by the table in the same position" {
+  var home = empty_shop(), shop = empty_shop()
+  ann = home.insert(Customer { name: "Ann" })
+  order = home.insert(Order { cents: 500 })
+  _ = shop.insert(Invoice { cents: 500 })
+  expect message_of(() => { _ = shop.plan_delete_all([ann.record]) }) == "invoices #1 doesn't exist"
+  expect message_of(() => { _ = shop.plan_delete_all([order.record]) })
+    == "#1 of an unknown table doesn't exist"
+}
+
 type Kind = customer | order | invoice
 type Fate = deleted | rolled_back | undone | from_elsewhere
 
