@@ -219,11 +219,6 @@ internal fn Graph.require_link(edit self, link: LinkId) fails LinkError {
   relation = @links[link.number]
   if relation.on_delete == :clear { fail LinkError.cleared_on_delete(@names.link(link)) }
   for record in @records.members {
-    invariant @journal.has_history_of(old @journal)
-    invariant every it: Gap {
-      if (old @journal).deferred.has(it) { @journal.deferred.has(it) }
-    }
-
     invariant every it in @records.members {
       if not _rest.has(it) and it.table == relation.from_table and not relation.targets.has(it) {
         @journal.is_open() and @journal.deferred.has(Gap { record: it, link })

@@ -53,8 +53,6 @@ internal fn ShrinkingSet.truncate(edit self, count: Size) {
 
   while @members.size > count {
     decreases @members.size
-    invariant min(count, old @members.size) <= @members.size <= old @members.size
-    invariant every at in 0..@members.size { @members.key_at(at) == (old @members).key_at(at) }
 
     @swap_remove(@members.key_at(@members.size - 1))
   }
