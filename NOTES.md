@@ -15,7 +15,7 @@ None.
 
 ## Other rules
 - Links stay in the catalog, beside their records. An id in a record's own field is only a value, and nothing checks it.
-- The package may use random numbers. Each edit draws a stamp, which is how a plan, an id or a link knows that its history was undone.
+- The package may use random numbers. Each edit draws a stamp below 2^63 − 1, which is how a plan, an id or a link knows that its history was undone.
 - The `Holds` line that names a table is trusted to do nothing else.
 - Every accepted call that edits makes plans stale, even if it touches nothing in the plan, sets a link to the target that it had, or applies an empty plan. Reading, planning, refused calls, and beginning or committing a transaction don't.
 - A plan that was good when a transaction began is good again after its rollback. One made after an edit that was rolled back is stale for ever.

@@ -149,7 +149,7 @@ There are two limits.
 ## Undoing
 To undo edits that have committed, keep `saved = copy shop`, and put it back with `shop = saved`. A plan that was made after any of the undone edits is then stale. An id that one of them returned is missing, like a deleted record's. A link that one of them declared can't be used again, and panics. All three rest on a random number, with a chance of one in 2^63 for a pair of ids, a pair of links, or a plan and a state.
 
-A copy's time and memory follow what the catalog holds now, however much was deleted or rolled back before. For that, a table or a link gives back its spare room each time that it has lost three quarters of its entries. A copy that's made inside a transaction also holds what the open transactions would need to roll back.
+A copy's time and memory follow what the catalog holds now, however much was deleted or rolled back before. For that, a table or a link gives back its spare room each time that it has lost three quarters of its entries. The call that does so also moves the entries that are left, so the times given above are averages over a run. A copy that's made inside a transaction also holds what the open transactions would need to roll back.
 
 A test that has parameters gets generated answers from `Random`, which often repeat. If it puts copies back, has several catalogs or keeps a link that was rolled back, give it `with Random = FakeRandom.new()`.
 
@@ -185,12 +185,13 @@ All of these rules are for calls that return, and say nothing about one that pan
 
 ## What's only tested
 - That the four `plan_…` methods, `set_link`, `clear_link` and `require_link` pass on to the register the very records and links that you gave them, and what `ids` and `id_of` return. Long random runs are compared with a plain model, and some of them put copies back, use other catalogs' ids or nest transactions.
-- That a printed preview has a line for all that its plan lists, and what previews and failures say.
+- That a printed preview has a line for all that its plan lists, and what previews and failures say, including which table a `Missing` names.
 - That a plan lists each cleared or blocking link once, that it lists the nearest records and blocking links first, and that a refusal's chain is a shortest one.
 - That `ids` and `referrers` list the oldest record first, and the order of a refused commit's `gaps`.
 - That a plan from before a transaction is accepted again after its rollback.
 - That a transaction passes on its block's own result or failure, and what putting a copy back inside one does.
 - How long a deletion or a transaction takes. test/large.stet deletes a million records as a tree, as a circle and one by one, test/large_transactions.stet runs small and large transactions on a million, and test/large_forced.stet forces 100,000 links.
+- That ids stay apart with the real `Random`. test/large_undo.stet keeps a million that were undone, and a million from other catalogs.
 - What a copy costs. Random histories are compared with a catalog that has no past, and test/large_copies.stet copies one that has held a million records.
 
 ## What's checked at run time
