@@ -6,9 +6,9 @@ import tables {
   Blocked, Catalog, Holds, Id, Incomplete, Link, LinkTo, Missing, OnDelete, Plan, RecordId,
   Reference, Stale,
 }
-import ./businesses { GaveUp }
+import ./helpers { GaveUp, deleted_by, reference }
 import ./model { Model, Row, Rule }
-import ./shop { Invoice, Order, Shop, deleted_by, empty_shop, reference }
+import ./shop { Invoice, Order, Shop, empty_shop }
 
 // What the steps need of a record's type.
 trait Priced: Owned {

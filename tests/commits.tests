@@ -1,9 +1,9 @@
 // Required links are checked when the outermost transaction commits.
 
 import tables { Blocked, Catalog, Gap, Id, Incomplete, LinkError }
-import ./businesses {
-  Books, Customer, Department, Employee, FirmLinks, GaveUp, Order, Staff, open_firm, open_shop,
-}
+import ./firm { Department, Employee, FirmLinks, Staff, open_firm }
+import ./helpers { GaveUp }
+import ./shop { Customer, Order, Shop, open_shop }
 
 fn hire_leader(edit firm: Catalog<Staff>, links: FirmLinks, sales: Id<Department>) {
   ann = firm.insert(Employee { name: "Ann" }, [links.works_in.to(sales)])
@@ -100,7 +100,7 @@ test "an inner rollback can close a gap, or open one again" {
 }
 
 // Has the first customer approve every order, except one that has that number.
-fn approve_orders(edit shop: Catalog<Books>, edit skipped: List<Gap>, skipped_number: Int?) {
+fn approve_orders(edit shop: Catalog<Shop>, edit skipped: List<Gap>, skipped_number: Int?) {
   approved_by = shop.add_link<Order, Customer>("approved by", :block)
   shop.require_link(approved_by)
   for order in shop.ids<Order>() {

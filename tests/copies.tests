@@ -1,10 +1,9 @@
 // A copy that's made inside a transaction stays inside it.
 
-import tables { Catalog, Incomplete }
-import ./businesses {
-  Books, Customer, Department, GaveUp, Staff, customers_of, open_firm, open_shop,
-}
-import ./panics { expect_panic }
+import tables { Incomplete }
+import ./firm { Department, open_firm }
+import ./helpers { GaveUp, expect_panic }
+import ./shop { Customer, customers_of, open_shop }
 
 test "a copy can be put back in its own transaction, which still commits or rolls back" {
   var (shop, _) = open_shop()

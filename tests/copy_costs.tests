@@ -3,7 +3,7 @@
 import clock { FakeRandom }
 import sim
 import tables { Catalog, Link }
-import ./businesses { GaveUp }
+import ./helpers { GaveUp }
 import ./shop { Customer, Order, Shop, empty_shop }
 
 const batch_size = 500
@@ -24,7 +24,8 @@ type Steps = List<Step> where it.size <= 3
 
 type PlacedBy = Link<Order, Customer>
 
-fn open_shop() -> (Catalog<Shop>, PlacedBy) {
+// More links would make every copy dearer, and so loosen the comparisons below.
+fn shop_with_one_link() -> (Catalog<Shop>, PlacedBy) {
   var shop = empty_shop()
   placed_by = shop.add_link<Order, Customer>("placed by", :cascade)
   (shop, placed_by)
@@ -60,7 +61,7 @@ fn edit_in_bulk(edit shop: Catalog<Shop>, placed_by: PlacedBy, bulk: Bulk) {
 
 // Returns a catalog that holds the same, and has never held anything else.
 fn rebuilt(shop: Catalog<Shop>, placed_by: PlacedBy) -> Catalog<Shop> {
-  var (fresh, fresh_link) = open_shop()
+  var (fresh, fresh_link) = shop_with_one_link()
   customers = Map.of(shop.ids<Customer>(), id => (id, fresh.insert(Customer { name: "" })))
   for id in shop.ids<Order>() {
     order = fresh.insert(Order { cents: 0 })
@@ -78,7 +79,7 @@ fn bytes_to_copy(shop: Catalog<Shop>) -> Int {
 
 // Some spare room is allowed, since freeing it at every removal would be slow.
 fn expect_cost_near(shop: Catalog<Shop>, bytes: Int) {
-  expect bytes_to_copy(shop) <= 3 * bytes + 2000
+  expect bytes_to_copy(shop) <= 3 * bytes + 1950
 }
 
 fn take_steps(edit shop: Catalog<Shop>, placed_by: PlacedBy, steps: [Step]) {
@@ -106,12 +107,12 @@ fn take_steps(edit shop: Catalog<Shop>, placed_by: PlacedBy, steps: [Step]) {
 }
 
 test "a copy costs about what it would with no past" (steps: Steps) with Random = FakeRandom.new() {
-  var (shop, placed_by) = open_shop()
+  var (shop, placed_by) = shop_with_one_link()
   take_steps(edit shop, placed_by, steps)
 }
 
 test "that holds for each way to grow and then shrink, at each depth of transaction" {
-  var (shop, placed_by) = open_shop()
+  var (shop, placed_by) = shop_with_one_link()
   grow = each(Bulk.add_orders, :add_unplaced_orders, :add_customers_with_orders)
   shrink = each(Bulk.clear_orders, :delete_orders_one_by_one, :delete_customers)
   both: Steps = [:bulk(grow), :bulk(shrink)]
@@ -124,7 +125,7 @@ test "that holds for each way to grow and then shrink, at each depth of transact
 }
 
 test "records that keep moving leave no room behind at their old targets" {
-  var (shop, placed_by) = open_shop()
+  var (shop, placed_by) = shop_with_one_link()
   edit_in_bulk(edit shop, placed_by, :add_orders)
   for _ in 0..60 { edit_in_bulk(edit shop, placed_by, :move_orders) }
   expect_cost_near(shop, bytes_to_copy(rebuilt(shop, placed_by)))

@@ -1,4 +1,5 @@
-import ./shop { Customer, Invoice, Order, empty_shop, message_of, sample }
+import ./helpers { message_of }
+import ./shop { Invoice, Order, empty_shop, sample }
 
 test "a plan prints as its preview" {
   s = sample()

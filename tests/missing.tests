@@ -2,8 +2,8 @@
 
 import clock { FakeRandom }
 import tables { Catalog, Holds, Id }
-import ./businesses { GaveUp }
-import ./shop { Customer, Invoice, Order, Shop, empty_shop, message_of }
+import ./helpers { GaveUp, message_of }
+import ./shop { Customer, Invoice, Order, Shop, empty_shop }
 
 test "an undone order is named as an order, even after invoices take its table's place" {
   var shop = empty_shop()

@@ -1,5 +1,6 @@
 import tables { Blocked, Deletion, Missing }
-import ./shop { Customer, Invoice, Order, Sample, deleted_by, empty_shop, reference, sample }
+import ./helpers { deleted_by, reference }
+import ./shop { Customer, Invoice, Order, Sample, empty_shop, sample }
 
 test "a plan lists what cascades and what's cleared, and changes nothing" {
   Sample { shop, placed_by, referred_by, ann, bob, order, .. } = sample()
@@ -39,12 +40,11 @@ test "a survivor blocks the deletion, and the refusal has the chain that leads t
 
 test "a record doesn't block a deletion that reaches it, even by a longer path" {
   var s = sample()
-  sent_to = s.shop.add_link<Invoice, Customer>("sent to", :block)
-  part_of = s.shop.add_link<Invoice, Order>("part of", :cascade)
-  invoice = s.shop.insert(Invoice { cents: 500 }, [sent_to.to(s.ann)])
+  filed_with = s.shop.add_link<Invoice, Order>("filed with", :cascade)
+  invoice = s.shop.insert(Invoice { cents: 500 }, [s.sent_to.to(s.ann)])
   expect s.shop.plan_delete(s.ann) fails Blocked { .. }
 
-  s.shop.set_link(part_of, invoice, s.order)
+  s.shop.set_link(filed_with, invoice, s.order)
   expect deleted_by(s.shop.plan_delete(s.ann)) == [s.ann.record, s.order.record, invoice.record]
 }
 

@@ -1,8 +1,7 @@
 // What a rollback means for plans, links and values that can't be copied.
 
 import tables { Catalog, Holds, Link, Plan, Stale, Table }
-import ./businesses { GaveUp }
-import ./panics { expect_panic }
+import ./helpers { GaveUp, expect_panic }
 import ./shop { Customer, Invoice, Order, Shop, sample }
 
 fn roll_back<Tables: Owned, E>(

@@ -1,6 +1,20 @@
-import tables { Id, Missing, Plan, Stale }
-import ./businesses {
-  Customer, GaveUp, Line, Order, Product, customers_of, numbers_of, open_shop, place_order,
+import tables { Catalog, Id, Missing, Plan, Stale }
+import ./helpers { GaveUp, numbers_of }
+import ./shop { Customer, Line, Order, Product, Shop, ShopLinks, customers_of, open_shop }
+
+// A helper that knows nothing of transactions. The order has a line for each product.
+fn place_order(
+  edit shop: Catalog<Shop>,
+  links: ShopLinks,
+  customer: Id<Customer>,
+  products: [Id<Product>],
+) -> Id<Order> {
+  order = shop.insert(Order {}, [links.placed_by.to(customer)])
+  for product in products {
+    _ = shop.insert(Line {}, [links.part_of.to(order), links.of_product.to(product)])
+  }
+
+  order
 }
 
 test "a transaction commits, and returns its block's result" {
