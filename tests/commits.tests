@@ -2,7 +2,7 @@
 
 import tables { Blocked, Catalog, Gap, Id, Incomplete, LinkError }
 import ./firm { Department, Employee, FirmLinks, Staff, open_firm }
-import ./helpers { GaveUp }
+import ./helpers { roll_back }
 import ./shop { Customer, Order, Shop, open_shop }
 
 fn hire_leader(edit firm: Catalog<Staff>, links: FirmLinks, sales: Id<Department>) {
@@ -88,12 +88,11 @@ test "an inner rollback can close a gap, or open one again" {
   var (firm, links) = open_firm()
   refusal = refusal_of(edit firm, (edit outer) => {
     sales = outer.insert(Department { name: "Sales" })
-    expect outer.transaction((edit inner) => {
+    roll_back(edit outer, (edit inner) => {
       hire_leader(edit inner, links, sales)
       _ = inner.insert(Employee { name: "Bob" })
       inner.require_link(inner.add_link<Department, Department>("part of", :block))
-      fail GaveUp {}
-    }) fails GaveUp { .. }
+    })
   })
 
   expect refusal.gaps.map(gap => gap.link) == [links.led_by.id]

@@ -3,7 +3,7 @@
 import clock { FakeRandom }
 import sim
 import tables { Catalog, Link }
-import ./helpers { GaveUp }
+import ./helpers { roll_back }
 import ./shop { Customer, Order, Shop, empty_shop }
 
 const batch_size = 500
@@ -89,11 +89,10 @@ fn take_steps(edit shop: Catalog<Shop>, placed_by: PlacedBy, steps: [Step]) {
       :commit(inner) => shop.transaction((edit tx) => take_steps(edit tx, placed_by, inner))
       :roll_back(inner) => {
         before = bytes_to_copy(shop)
-        shop.transaction((edit tx) => {
+        roll_back(edit shop, (edit tx) => {
           tx.require_link(placed_by)
           take_steps(edit tx, placed_by, inner)
-          fail GaveUp {}
-        }) catch GaveUp(_) {}
+        })
 
         expect_cost_near(shop, before)
       }

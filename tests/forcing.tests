@@ -1,7 +1,7 @@
 // A forced plan clears the links that would block it.
 
 import tables { Blocked, Gap, Id, Incomplete, RecordId, Stale }
-import ./helpers { GaveUp, deleted_by, message_of, reference }
+import ./helpers { deleted_by, message_of, reference, roll_back }
 import ./shop { Customer, Invoice, Order, Sample, invoiced }
 
 fn expect_untouched(s: Sample, invoice: Id<Invoice>) {
@@ -127,11 +127,7 @@ test "a forced plan is stale in a copy that drew the same stamp, if other links 
 test "a rollback brings back the links that were forced, and the plan is good again" {
   var (s, invoice) = invoiced()
   plan = s.shop.plan_forced_delete(s.ann)
-  expect s.shop.transaction((edit tx) => {
-    tx.apply(plan)
-    fail GaveUp {}
-  }) fails GaveUp { .. }
-
+  roll_back(edit s.shop, (edit tx) => tx.apply(plan))
   expect_untouched(s, invoice)
   s.shop.apply(plan)
   expect_erased(s, invoice)

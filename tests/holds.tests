@@ -1,9 +1,7 @@
 // A wrong `Holds` line has to panic at the first edit that it misdirects.
 
-import runtime
-import sim
 import tables { Catalog, Holds, Table }
-import tasks
+import ./helpers { expect_panic }
 
 data Note { words: Int }
 
@@ -61,13 +59,11 @@ test "a wrong Holds line is caught by whichever edit first meets it" {
   wrong_from = each(0..4)
   make_edits(Desk { mistake, wrong_from }, wrong_from)
 
-  sim.allow_panics(1)
-  expect tasks.isolated(
-    () => make_edits(Desk { mistake, wrong_from }, wrong_from + 1)
-  ) fails tasks.StopReport { .. }
-  expect runtime.last_stop()?.message == match mistake {
+  message = match mistake {
     :two_calls | :both_fields => "a Holds line's `edit_table` has to call `change` only once"
     :other_field | :a_copy | :no_call =>
       "a Holds line's `edit_table` has to change the table that its `table` returns"
   }
+
+  expect_panic(message, () => make_edits(Desk { mistake, wrong_from }, wrong_from + 1))
 }

@@ -2,7 +2,7 @@
 
 import clock { FakeRandom }
 import tables { Catalog, Holds, Id }
-import ./helpers { GaveUp, message_of }
+import ./helpers { message_of, roll_back }
 import ./shop { Customer, Invoice, Order, Shop, empty_shop }
 
 test "an undone order is named as an order, even after invoices take its table's place" {
@@ -77,11 +77,7 @@ fn lose<Tables: Holds<T> + Copy, T: Owned + Copy>(
     }
     :rolled_back => {
       var ids = List<Id<T>>()
-      shop.transaction((edit tx) => {
-        ids.push(tx.insert(value))
-        fail GaveUp {}
-      }) catch GaveUp(_) {}
-
+      roll_back(edit shop, (edit tx) => ids.push(tx.insert(value)))
       ids[0]
     }
     :undone => {

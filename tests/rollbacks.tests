@@ -1,22 +1,8 @@
 // What a rollback means for plans, links and values that can't be copied.
 
 import tables { Catalog, Holds, Link, Plan, Stale, Table }
-import ./helpers { GaveUp, expect_panic }
-import ./shop { Customer, Invoice, Order, Shop, sample }
-
-fn roll_back<Tables: Owned, E>(
-  edit catalog: Catalog<Tables>,
-  block: fn(edit Catalog<Tables>) fails E,
-) {
-  var is_finished = false
-  catalog.transaction((edit tx) => {
-    block(edit tx)
-    is_finished = true
-    fail GaveUp {}
-  }) catch _ {}
-
-  expect is_finished
-}
+import ./helpers { expect_panic, expect_unknown_link, roll_back }
+import ./shop { Customer, Invoice, Order, sample }
 
 test "beginning and committing don't make a plan stale" {
   var s = sample()
@@ -83,7 +69,7 @@ test "a rollback undoes a new requirement, and keeps an old one that was asked f
 
 test "a link that was rolled back panics, and its name isn't given to the next one" {
   is_replaced = each(false, true)
-  expect_panic("the link was declared in another catalog, or was undone", () => {
+  expect_unknown_link(() => {
     var s = sample(), undone = List<Link<Order, Customer>>()
     roll_back(edit s.shop, (edit tx) => undone.push(tx.add_link<Order, Customer>("for", :clear)))
     if is_replaced {

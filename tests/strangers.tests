@@ -1,17 +1,9 @@
 // What a catalog does with an id or a link that it didn't give out: one from an edit that was
 // undone, or from another catalog.
 
-import runtime
-import sim
 import tables { Catalog, Link, Missing }
-import tasks
+import ./helpers { expect_unknown_link }
 import ./shop { Customer, Invoice, Order, Shop, empty_shop }
-
-fn expect_unknown_link<E: Copy>(call: concurrent fn() fails E) {
-  sim.allow_panics(1)
-  expect tasks.isolated(call) fails tasks.StopReport { .. }
-  expect runtime.last_stop()?.message == "the link was declared in another catalog, or was undone"
-}
 
 test "the id of a record that was undone doesn't reach the one that takes its place" {
   var shop = empty_shop()

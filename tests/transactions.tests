@@ -1,5 +1,5 @@
 import tables { Catalog, Id, Missing, Plan, Stale }
-import ./helpers { GaveUp, numbers_of }
+import ./helpers { GaveUp, numbers_of, roll_back }
 import ./shop { Customer, Line, Order, Product, Shop, ShopLinks, customers_of, open_shop }
 
 // A helper that knows nothing of transactions. The order has a line for each product.
@@ -96,11 +96,7 @@ test "an inner rollback undoes only the inner edits" {
   var (shop, _) = open_shop()
   shop.transaction((edit outer) => {
     _ = outer.insert(Customer { name: "Cy" })
-    expect outer.transaction((edit inner) => {
-      _ = inner.insert(Customer { name: "Di" })
-      fail GaveUp {}
-    }) fails GaveUp { .. }
-
+    roll_back(edit outer, (edit inner) => { _ = inner.insert(Customer { name: "Di" }) })
     _ = outer.insert(Customer { name: "Ed" })
   })
 
@@ -109,12 +105,11 @@ test "an inner rollback undoes only the inner edits" {
 
 test "an outer rollback undoes an inner transaction that committed" {
   var (shop, _) = open_shop()
-  expect shop.transaction((edit outer) => {
+  roll_back(edit shop, (edit outer) => {
     _ = outer.insert(Customer { name: "Cy" })
     _ = outer.transaction((edit inner) => inner.insert(Customer { name: "Di" }))
     _ = outer.insert(Customer { name: "Ed" })
-    fail GaveUp {}
-  }) fails GaveUp { .. }
+  })
 
   expect shop.count<Customer>() == 0
 }
