@@ -1,5 +1,5 @@
 import tables { Missing, Stale }
-import ./shop { Customer, Invoice, Order, Sample, empty_shop, sample }
+import ./shop { Customer, Edit, Invoice, Order, make_edit, sample }
 
 test "applying a plan deletes its records and clears its links" {
   var s = sample()
@@ -28,20 +28,6 @@ test "a deleted record's id is refused, and doesn't find a later record" {
   expect s.shop.insert(Order { cents: 1 }, [s.placed_by.to(s.bob)]) fails Missing { .. }
   expect s.shop.update(s.bob, (edit customer) => customer.name = "") fails Missing { .. }
   expect s.shop.plan_delete(s.bob) fails Missing { .. }
-}
-
-type Edit = insert | update | set_link | clear_link | add_link | require_link | apply
-
-fn make_edit(edit s: Sample, change: Edit) {
-  match change {
-    :insert => _ = s.shop.insert(Customer { name: "Eve" })
-    :update => s.shop.update(s.ann, (edit customer) => customer.name = "Anne")
-    :set_link => s.shop.set_link(s.placed_by, s.order, s.bob)
-    :clear_link => s.shop.clear_link(s.referred_by, s.bob)
-    :add_link => _ = s.shop.add_link<Order, Order>("replaces", :clear)
-    :require_link => s.shop.require_link(s.placed_by)
-    :apply => s.shop.apply(s.shop.plan_delete(s.bob))
-  }
 }
 
 test "every kind of edit makes a plan stale, even if it doesn't change the plan's effect" {
@@ -85,41 +71,6 @@ test "a plan is stale in a copy that drew the same stamp, if its effect would di
 
   expect fork.apply(s.shop.plan_delete(s.ann)) fails Stale {}
   expect fork.has(s.ann)
-}
-
-test "a plan for a record that was undone doesn't delete the one that takes its place" {
-  var shop = empty_shop()
-  saved = copy shop
-  bob = shop.insert(Customer { name: "Bob" })
-  plan = shop.plan_delete(bob)
-  shop = saved
-  eve = shop.insert(Customer { name: "Eve" })
-  expect shop.apply(plan) fails Stale {}
-  expect shop.get(eve)?.name == "Eve"
-}
-
-test "a plan is stale once any edit before it has been undone, whatever edit follows" {
-  var s = sample()
-  invoice = s.shop.insert(Invoice { cents: 500 })
-  saved = copy s.shop
-  make_edit(edit s, each(Edit.all))
-  plan = s.shop.plan_delete(invoice)
-  s.shop = saved
-  expect s.shop.apply(plan) fails Stale {}
-
-  make_edit(edit s, each(Edit.all))
-  expect s.shop.apply(plan) fails Stale {}
-  expect s.shop.has(invoice)
-}
-
-test "a plan can be applied again to a copy of the very state that it was made for" {
-  var s = sample()
-  saved = copy s.shop
-  plan = s.shop.plan_delete(s.bob)
-  s.shop.apply(plan)
-  s.shop = saved
-  s.shop.apply(plan)
-  expect s.shop.ids<Customer>() == [s.ann]
 }
 
 test "a plan is stale in another catalog, even one that was built in the same way" {

@@ -5,22 +5,6 @@ import tables { Catalog, Holds, Id }
 import ./helpers { message_of, roll_back }
 import ./shop { Customer, Invoice, Order, Shop, empty_shop }
 
-test "an undone order is named as an order, even after invoices take its table's place" {
-  var shop = empty_shop()
-  _ = shop.insert(Customer { name: "Ann" })
-  saved = copy shop
-  order = shop.insert(Order { cents: 500 })
-  shop = saved
-  for _ in 0..2 {
-    expect message_of(() => { _ = shop.plan_delete(order) }) == "orders #1 doesn't exist"
-    var scratch = copy shop
-    expect message_of(() => scratch.update(order, (edit it) => it.cents += 1))
-      == "orders #1 doesn't exist"
-
-    _ = shop.insert(Invoice { cents: 500 })
-  }
-}
-
 test "another catalog's customer is named as a customer, in each call that takes her" {
   var home = empty_shop(), shop = empty_shop()
   ann = home.insert(Customer { name: "Ann" })

@@ -101,3 +101,18 @@ pub fn invoiced() -> (Sample, Id<Invoice>) {
 pub fn customers_of(shop: Catalog<Shop>) -> List<Text> {
   shop.ids<Customer>().map(id => "{shop.get(id)?.name else "nobody"} #{id.record.number}")
 }
+
+// One of each kind of edit, which the sample accepts.
+pub type Edit = insert | update | set_link | clear_link | add_link | require_link | apply
+
+pub fn make_edit(edit s: Sample, change: Edit) {
+  match change {
+    :insert => _ = s.shop.insert(Customer { name: "Eve" })
+    :update => s.shop.update(s.ann, (edit customer) => customer.name = "Anne")
+    :set_link => s.shop.set_link(s.placed_by, s.order, s.bob)
+    :clear_link => s.shop.clear_link(s.referred_by, s.bob)
+    :add_link => _ = s.shop.add_link<Order, Order>("replaces", :clear)
+    :require_link => s.shop.require_link(s.placed_by)
+    :apply => s.shop.apply(s.shop.plan_delete(s.bob))
+  }
+}
