@@ -49,12 +49,19 @@ type Both<Tables: Owned> {
   edit_count: Int = 0,
 }
 
-type Saved {
-  shop: Catalog<Shop>,
-  model: Model,
-  state: Int,
-  orders: Side<Order>,
-  invoices: Side<Invoice>,
+// The model's side of a moment. The catalog has to get back there by a copy or a rollback.
+type Saved { model: Model, state: Int, orders: Side<Order>, invoices: Side<Invoice> }
+
+fn Saved.put_back(
+  self,
+  edit both: Both<Shop>,
+  edit orders: Side<Order>,
+  edit invoices: Side<Invoice>,
+) {
+  both.model = @model
+  both.state = @state
+  orders.put_back(@orders)
+  invoices.put_back(@invoices)
 }
 
 // Goes back to the saved links. The ids are kept, as a user's would be.
@@ -334,18 +341,16 @@ test "a catalog agrees with the model when its edits keep being undone" (seed: u
   var both = Both { shop: empty_shop(), rng: random.new(seed) }
   var orders = Side<Order> {}, invoices = Side<Invoice> {}
   for _ in 0..20 {
-    saved = Saved { shop: both.shop, model: both.model, state: both.state, orders, invoices }
+    saved = Saved { model: both.model, state: both.state, orders, invoices }
+    saved_shop = copy both.shop
 
     // As many steps on each side of the undo often make as many edits.
     step_count = both.rng.below(4)
     for _ in 0..step_count { take_step(edit both, edit orders, edit invoices) }
     if both.pick(orders.ids) is some(order) { both.plan([order.record]) }
 
-    both.shop = saved.shop
-    both.model = saved.model
-    both.state = saved.state
-    orders.put_back(saved.orders)
-    invoices.put_back(saved.invoices)
+    both.shop = saved_shop
+    saved.put_back(edit both, edit orders, edit invoices)
     for _ in 0..step_count { take_step(edit both, edit orders, edit invoices) }
     both.apply()
   }
@@ -407,7 +412,8 @@ fn transact(
 ) {
   max_depth 4
 
-  saved = Saved { shop: both.shop, model: both.model, state: both.state, orders, invoices }
+  saved = Saved { model: both.model, state: both.state, orders, invoices }
+  saved_shop = copy both.shop
   is_failing = both.rng.chance(0.4)
   var shop = replace(edit both.shop, empty_shop()), gaps = List<tables.Gap>(), is_undone = false
   shop.transaction((edit tx) => {
@@ -441,11 +447,8 @@ fn transact(
   both.shop = shop
   both.model.is_in_transaction = depth > 0
   if is_undone {
-    both.model = saved.model
-    both.state = saved.state
-    orders.put_back(saved.orders)
-    invoices.put_back(saved.invoices)
-    expect previews(both.shop) == previews(saved.shop)
+    saved.put_back(edit both, edit orders, edit invoices)
+    expect previews(both.shop) == previews(saved_shop)
   }
 
   both.compare(orders, orders.ids, invoices.ids)
