@@ -1,5 +1,5 @@
 import tables { Missing, Stale }
-import ./shop { Customer, Edit, Invoice, Order, make_edit, sample }
+import ./shop { Customer, Edit, Invoice, Note, Order, empty_shop, invoiced, make_edit, sample }
 
 test "applying a plan deletes its records and clears its links" {
   var s = sample()
@@ -30,6 +30,15 @@ test "a deleted record's id is refused, and doesn't find a later record" {
   expect s.shop.plan_delete(s.bob) fails Missing { .. }
 }
 
+test "an id in a record's own field is only a value, which a deletion leaves alone" {
+  var (s, _) = invoiced()
+  note = s.shop.insert(Note { about: s.bob })
+  plan = s.shop.plan_delete(s.bob)
+  expect "{plan}" == "delete customers #2"
+  s.shop.apply(plan)
+  expect s.shop.get(note)?.about == s.bob and s.shop.get(s.bob) is none
+}
+
 test "every kind of edit makes a plan stale, even if it doesn't change the plan's effect" {
   var s = sample()
   invoice = s.shop.insert(Invoice { cents: 500 })
@@ -37,6 +46,20 @@ test "every kind of edit makes a plan stale, even if it doesn't change the plan'
   make_edit(edit s, each(Edit.all))
   expect s.shop.apply(plan) fails Stale {}
   expect s.shop.has(invoice)
+}
+
+test "applying a plan that names no records makes other plans stale" {
+  var (s, _) = invoiced()
+  plan = s.shop.plan_delete(s.bob)
+  s.shop.apply(s.shop.plan_delete_all([]))
+  expect s.shop.apply(plan) fails Stale {}
+}
+
+test "all catalogs that have never been edited are in one state" {
+  plan = empty_shop().plan_delete_all([])
+  var other = empty_shop()
+  other.apply(plan)
+  expect other.apply(plan) fails Stale {}
 }
 
 test "a plan can be applied only once" {

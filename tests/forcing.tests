@@ -215,3 +215,37 @@ test "that refusal passes over a nearer blocking link that isn't required" {
   s.shop.update(s.bob, (edit customer) => customer.name = "Robert")
   expect s.shop.apply(plan) fails Stale {}
 }
+
+test "a refusal starts at the named record that's blocked, even if that wasn't named first" {
+  var (s, _) = invoiced()
+  both = [s.bob.record, s.ann.record]
+  refusal = "can't delete customers #1: it's blocked by invoices #1 (sent to: customers #1)"
+  expect message_of(() => { _ = s.shop.plan_delete_all(both) }) == refusal
+
+  s.shop.require_link(s.sent_to)
+  plan = s.shop.plan_forced_delete_all(both)
+  expect message_of(() => s.shop.apply(plan)) == "{refusal}, and that link is required"
+}
+
+test "the required links that an inner transaction forces are left to the outer commit" {
+  var (s, invoice) = invoiced()
+  s.shop.require_link(s.bills)
+  s.shop.require_link(s.sent_to)
+  plan = s.shop.plan_forced_delete(s.ann)
+  message = message_of(() => s.shop.transaction((edit outer) => {
+    outer.transaction((edit inner) => inner.apply(plan))
+  }))
+
+  expect message
+    == "can't commit without the required links: "
+      + `invoices #1 lacks "bills", invoices #1 lacks "sent to"`
+  expect_untouched(s, invoice)
+
+  s.shop.transaction((edit outer) => {
+    outer.transaction((edit inner) => inner.apply(plan))
+    outer.set_link(s.sent_to, invoice, s.bob)
+    outer.set_link(s.bills, invoice, outer.insert(Order {}, [s.placed_by.to(s.bob)]))
+  })
+
+  expect s.shop.ids<Customer>() == [s.bob]
+}

@@ -1,7 +1,7 @@
 // A block that returns anything commits, and only a failure rolls it back.
 
 import tables { Catalog, Id }
-import ./shop { Order, Shop, empty_shop }
+import ./shop { Order, Shop, empty_shop, invoiced }
 
 data NoSuchOrder {}
 
@@ -34,6 +34,16 @@ test "a block that gives up by returning none commits what it has done" {
   })
 
   expect total is none and shop.get(from)?.cents == 700
+}
+
+test "a block that returns false commits too" {
+  var (s, _) = invoiced()
+  answer = s.shop.transaction((edit tx) => {
+    tx.update(s.bob, (edit customer) => customer.name = "Rob")
+    false
+  })
+
+  expect not answer and s.shop.get(s.bob)?.name == "Rob"
 }
 
 test "a block that fails on a missing record is undone" {

@@ -3,7 +3,7 @@
 import tables { Catalog, Holds, Table }
 import ./helpers { expect_panic }
 
-data Note { words: Int }
+data Letter { words: Int }
 
 type Mistake = other_field | a_copy | no_call | two_calls | both_fields
 
@@ -12,29 +12,29 @@ data Desk {
   mistake: Mistake,
   wrong_from: Int,
   edits: Int = 0,
-  notes: Table<Note> = Table.new("notes"),
-  drafts: Table<Note> = Table.new("drafts"),
+  letters: Table<Letter> = Table.new("letters"),
+  drafts: Table<Letter> = Table.new("drafts"),
 }
 
-Desk is Holds<Note> {
-  fn table(self) -> read Table<Note> { @notes }
+Desk is Holds<Letter> {
+  fn table(self) -> read Table<Letter> { @letters }
 
-  fn edit_table(edit self, change: fn(edit Table<Note>)) {
+  fn edit_table(edit self, change: fn(edit Table<Letter>)) {
     @edits += 1
-    if @edits <= @wrong_from { return change(edit @notes) }
+    if @edits <= @wrong_from { return change(edit @letters) }
     match @mistake {
       :other_field => {
-        @drafts = @notes
+        @drafts = @letters
         change(edit @drafts)
       }
       :a_copy => {
-        var scratch = copy @notes
+        var scratch = copy @letters
         change(edit scratch)
       }
       :no_call => {}
-      :two_calls => for _ in 0..2 { change(edit @notes) }
+      :two_calls => for _ in 0..2 { change(edit @letters) }
       :both_fields => {
-        change(edit @notes)
+        change(edit @letters)
         change(edit @drafts)
       }
     }
@@ -45,11 +45,11 @@ Desk is Holds<Note> {
 fn make_edits(take desk: Desk, count: Int) {
   var catalog = Catalog.new(desk)
   if count == 0 { return }
-  _ = catalog.add_link<Note, Note>("answers", :clear)
+  _ = catalog.add_link<Letter, Letter>("answers", :clear)
   if count == 1 { return }
-  id = catalog.insert(Note { words: 1 })
+  id = catalog.insert(Letter { words: 1 })
   if count == 2 { return }
-  catalog.update(id, (edit note) => note.words += 1)
+  catalog.update(id, (edit letter) => letter.words += 1)
   if count == 3 { return }
   catalog.apply(catalog.plan_delete(id))
 }

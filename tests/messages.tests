@@ -1,5 +1,7 @@
+import tables { Catalog, Holds, Table }
+import ./firm { Employee }
 import ./helpers { message_of }
-import ./shop { Invoice, Order, empty_shop, sample }
+import ./shop { Customer, Invoice, Order, empty_shop, sample }
 
 test "a plan prints as its preview" {
   s = sample()
@@ -45,4 +47,34 @@ test "a failure names its record or link" {
   expect message_of(() => { _ = empty_shop().plan_delete(s.ann) }) == "customers #1 doesn't exist"
   expect message_of(() => { _ = empty_shop().plan_delete_all([s.ann.record]) })
     == "#1 of an unknown table doesn't exist"
+}
+
+data Salon {
+  customers: Table<Customer> = Table.new("people"),
+  staff: Table<Employee> = Table.new("people"),
+}
+
+Salon is Holds<Customer> {
+  fn table(self) -> read Table<Customer> { @customers }
+  fn edit_table(edit self, change: fn(edit Table<Customer>)) { change(edit @customers) }
+}
+
+Salon is Holds<Employee> {
+  fn table(self) -> read Table<Employee> { @staff }
+  fn edit_table(edit self, change: fn(edit Table<Employee>)) { change(edit @staff) }
+}
+
+test "two tables that have one name read alike, and are still kept apart" {
+  var salon = Catalog.new(Salon {})
+  served_by = salon.add_link<Customer, Employee>("served by", :clear)
+  di = salon.insert(Employee { name: "Di" })
+  ann = salon.insert(Customer { name: "Ann" }, [served_by.to(di)])
+  plan = salon.plan_delete(di)
+  expect "{plan}" == """
+    delete people #1
+    clear the link of people #1 (served by: people #1)
+    """
+
+  salon.apply(plan)
+  expect not salon.has(di) and salon.has(ann)
 }

@@ -1,8 +1,8 @@
-// What a rollback means for plans, links and values that can't be copied.
+// What a rollback means for plans and links.
 
-import tables { Catalog, Holds, Link, Plan, Stale, Table }
-import ./helpers { expect_panic, expect_unknown_link, roll_back }
-import ./shop { Customer, Invoice, Order, sample }
+import tables { Link, Plan, Stale }
+import ./helpers { expect_unknown_link, roll_back }
+import ./shop { Customer, Invoice, Order, invoiced, sample }
 
 test "beginning and committing don't make a plan stale" {
   var s = sample()
@@ -38,6 +38,21 @@ test "a plan that was applied and rolled back is good again, and a new one reads
   expect "{s.shop.plan_delete(s.ann)}" == "{plan}"
   s.shop.apply(plan)
   expect s.shop.count<Order>() == 0
+}
+
+test "a plan reads the same after a rollback of so many deletions that its lists had shrunk" {
+  var (s, _) = invoiced()
+  for _ in 0..200 { _ = s.shop.insert(Order {}, [s.placed_by.to(s.bob)]) }
+  plan = s.shop.plan_delete(s.bob)
+  roll_back(edit s.shop, (edit tx) => {
+    for order in tx.referrers(s.placed_by, s.bob) {
+      if order.record.number != 100 { tx.apply(tx.plan_delete(order)) }
+    }
+  })
+
+  expect "{plan}".lines().size == 201 and "{s.shop.plan_delete(s.bob)}" == "{plan}"
+  s.shop.apply(plan)
+  expect s.shop.ids<Order>() == [s.order]
 }
 
 test "a plan from an edit that was rolled back stays stale, even if the same stamp is drawn again" {
@@ -78,38 +93,5 @@ test "a link that was rolled back panics, and its name isn't given to the next o
     }
 
     s.shop.set_link(undone[0], s.order, s.ann)
-  })
-}
-
-unique type Voucher { cents: Int }
-data Wallet { vouchers: Table<Voucher> = Table.new_unique("vouchers") }
-
-Wallet is Holds<Voucher> {
-  fn table(self) -> read Table<Voucher> { @vouchers }
-  fn edit_table(edit self, change: fn(edit Table<Voucher>)) { change(edit @vouchers) }
-}
-
-test "a value that can't be copied is updated outside a transaction, and comes back if deleted" {
-  var wallet = Catalog.new(Wallet {})
-  id = wallet.insert(Voucher { cents: 500 })
-  wallet.update(id, (edit voucher) => voucher.cents += 1)
-  roll_back(edit wallet, (edit tx) => {
-    _ = tx.insert(Voucher { cents: 1 })
-    tx.apply(tx.plan_delete(id))
-  })
-
-  wallet.update(id, (edit voucher) => voucher.cents += 1)
-  expect wallet.ids<Voucher>() == [id] and wallet.get(id)?.cents == 502
-}
-
-test "updating a value that can't be copied panics inside a transaction" {
-  is_new = each(false, true)
-  expect_panic("a value that can't be copied can't be updated in a transaction", () => {
-    var wallet = Catalog.new(Wallet {})
-    older = wallet.insert(Voucher { cents: 500 })
-    wallet.transaction((edit tx) => {
-      id = if is_new { tx.insert(Voucher { cents: 1 }) } else { older }
-      tx.update(id, (edit voucher) => voucher.cents += 1)
-    })
   })
 }

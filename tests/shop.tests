@@ -7,6 +7,7 @@ pub data Order { cents: Int = 0 }
 pub data Invoice { cents: Int }
 pub data Line {}
 pub data Product {}
+pub data Note { about: Id<Customer> }
 
 pub data Shop {
   customers: Table<Customer> = Table.new("customers"),
@@ -14,6 +15,7 @@ pub data Shop {
   invoices: Table<Invoice> = Table.new("invoices"),
   lines: Table<Line> = Table.new("lines"),
   products: Table<Product> = Table.new("products"),
+  notes: Table<Note> = Table.new("notes"),
 }
 
 pub Shop is Holds<Customer> {
@@ -39,6 +41,11 @@ pub Shop is Holds<Line> {
 pub Shop is Holds<Product> {
   fn table(self) -> read Table<Product> { @products }
   fn edit_table(edit self, change: fn(edit Table<Product>)) { change(edit @products) }
+}
+
+pub Shop is Holds<Note> {
+  fn table(self) -> read Table<Note> { @notes }
+  fn edit_table(edit self, change: fn(edit Table<Note>)) { change(edit @notes) }
 }
 
 // It has no records and no links.
