@@ -1,6 +1,7 @@
 // Deletes a million records in each of the shapes that could take quadratic time or a deep stack.
 
 import tables { Blocked, Catalog, Holds, Id, Link, Table }
+import ./support/timing { timed }
 
 const size = 1_000_000
 
@@ -58,12 +59,6 @@ fn delete_blocked_circle() {
 
   forest.catalog.apply(forest.catalog.plan_delete_all([last.record, blocker.record]))
   forest.check_empty()
-}
-
-fn timed<E>(title: Str, work: fn() fails E) fails E {
-  start = Clock.monotonic()
-  work()
-  Console.print("{title}: {(Clock.monotonic() - start).ms()} ms")
 }
 
 fn main() {

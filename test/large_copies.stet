@@ -1,36 +1,11 @@
 // A copy has to cost what the catalog holds now, even if it once held a million records.
 
 import runtime
-import tables { Catalog, Holds, Id, Link, Table }
+import tables { Catalog, Id, Link }
 import tasks
+import ./support/shop { Customer, GaveUp, Invoice, Order, Sample, Shop, sample }
 
 const order_count = 1_000_000
-
-data Customer {}
-data Order { cents: Int = 0 }
-data Invoice {}
-data GaveUp {}
-
-data Shop {
-  customers: Table<Customer> = Table.new("customers"),
-  orders: Table<Order> = Table.new("orders"),
-  invoices: Table<Invoice> = Table.new("invoices"),
-}
-
-Shop is Holds<Customer> {
-  fn table(self) -> read Table<Customer> { @customers }
-  fn edit_table(edit self, change: fn(edit Table<Customer>)) { change(edit @customers) }
-}
-
-Shop is Holds<Order> {
-  fn table(self) -> read Table<Order> { @orders }
-  fn edit_table(edit self, change: fn(edit Table<Order>)) { change(edit @orders) }
-}
-
-Shop is Holds<Invoice> {
-  fn table(self) -> read Table<Invoice> { @invoices }
-  fn edit_table(edit self, change: fn(edit Table<Invoice>)) { change(edit @invoices) }
-}
 
 type Past = rolled_back | cascaded | deleted_one_by_one
 
@@ -48,13 +23,7 @@ fn memory_in_use() -> Int {
 }
 
 fn edit_with_copies(past: Past) {
-  var shop = Catalog.new(Shop {})
-  placed_by = shop.add_link<Order, Customer>("placed by", :cascade)
-  referred_by = shop.add_link<Customer, Customer>("referred by", :clear)
-  bills = shop.add_link<Invoice, Order>("bills", :block)
-  sent_to = shop.add_link<Invoice, Customer>("sent to", :block)
-  ann = shop.insert(Customer {})
-  bob = shop.insert(Customer {}, [referred_by.to(ann)])
+  var Sample { shop, placed_by, bills, sent_to, ann, bob } = sample(:block)
   order = shop.insert(Order {}, [placed_by.to(ann)])
   _ = shop.insert(Invoice {}, [bills.to(order), sent_to.to(ann)])
 

@@ -1,81 +1,36 @@
 // Forcing a deletion past many blocking links has to cost about what clearing them by rule does.
 
-import tables { Blocked, Catalog, Holds, Id, Incomplete, Link, OnDelete, Table }
+import tables { Blocked, Incomplete, OnDelete }
+import ./support/shop { Customer, Invoice, Order, Sample, sample }
+import ./support/timing { timed }
 
 const order_count = 100_000
 
-data Customer {}
-data Order {}
-data Invoice {}
-
-data Shop {
-  customers: Table<Customer> = Table.new("customers"),
-  orders: Table<Order> = Table.new("orders"),
-  invoices: Table<Invoice> = Table.new("invoices"),
-}
-
-Shop is Holds<Customer> {
-  fn table(self) -> read Table<Customer> { @customers }
-  fn edit_table(edit self, change: fn(edit Table<Customer>)) { change(edit @customers) }
-}
-
-Shop is Holds<Order> {
-  fn table(self) -> read Table<Order> { @orders }
-  fn edit_table(edit self, change: fn(edit Table<Order>)) { change(edit @orders) }
-}
-
-Shop is Holds<Invoice> {
-  fn table(self) -> read Table<Invoice> { @invoices }
-  fn edit_table(edit self, change: fn(edit Table<Invoice>)) { change(edit @invoices) }
-}
-
-type Sample {
-  shop: Catalog<Shop>,
-  bills: Link<Invoice, Order>,
-  sent_to: Link<Invoice, Customer>,
-  ann: Id<Customer>,
-  bob: Id<Customer>,
-}
-
-// Ann referred Bob, and each of her orders is billed by an invoice that's sent to nobody.
-fn sample(bills_rule: OnDelete) -> Sample {
-  var shop = Catalog.new(Shop {})
-  placed_by = shop.add_link<Order, Customer>("placed by", :cascade)
-  referred_by = shop.add_link<Customer, Customer>("referred by", :clear)
-  bills = shop.add_link<Invoice, Order>("bills", bills_rule)
-  sent_to = shop.add_link<Invoice, Customer>("sent to", :block)
-  ann = shop.insert(Customer {})
-  bob = shop.insert(Customer {}, [referred_by.to(ann)])
+// Each of Ann's orders is billed by an invoice that's sent to nobody.
+fn billed_sample(bills_rule: OnDelete) -> Sample {
+  var s = sample(bills_rule)
   for _ in 0..order_count {
-    order = shop.insert(Order {}, [placed_by.to(ann)])
-    _ = shop.insert(Invoice {}, [bills.to(order)])
+    order = s.shop.insert(Order {}, [s.placed_by.to(s.ann)])
+    _ = s.shop.insert(Invoice {}, [s.bills.to(order)])
   }
 
-  Sample { shop, bills, sent_to, ann, bob }
+  s
 }
 
 fn check_sizes(title: Str, sizes: [Int], expected: [Int]) {
   if sizes != expected { panic("{title} has the sizes {sizes}, and not {expected}") }
 }
 
-fn Sample.check_erased(self) {
-  if @shop.ids<Customer>() != [@bob] { panic("Bob isn't the only customer") }
-  check_sizes("the shop", [@shop.count<Order>(), @shop.count<Invoice>()], [0, order_count])
-  if @shop.ids<Invoice>().any(invoice => @shop.target(@bills, invoice) is not none) {
+fn check_erased(s: Sample) {
+  if s.shop.ids<Customer>() != [s.bob] { panic("Bob isn't the only customer") }
+  check_sizes("the shop", [s.shop.count<Order>(), s.shop.count<Invoice>()], [0, order_count])
+  if s.shop.ids<Invoice>().any(invoice => s.shop.target(s.bills, invoice) is not none) {
     panic("an invoice still bills an order")
   }
 }
 
-fn timed<E>(title: Str, work: fn() fails E) -> Duration fails E {
-  start = Clock.monotonic()
-  work()
-  elapsed = Clock.monotonic() - start
-  Console.print("{title}: {elapsed.ms()} ms")
-  elapsed
-}
-
 fn compare_with_a_link_that_clears() {
-  var lenient = sample(:clear), strict = sample(:block)
+  var lenient = billed_sample(:clear), strict = billed_sample(:block)
   cleared =
     timed("cleared by rule", () => lenient.shop.apply(lenient.shop.plan_delete(lenient.ann)))
   forced = timed("forced", () => {
@@ -85,8 +40,8 @@ fn compare_with_a_link_that_clears() {
     strict.shop.apply(plan)
   })
 
-  lenient.check_erased()
-  strict.check_erased()
+  check_erased(lenient)
+  check_erased(strict)
 
   // They take about as long, and the rest allows for a busy machine.
   if forced > cleared * 3 + 500ms { panic("the forced deletion was too slow") }
@@ -94,7 +49,7 @@ fn compare_with_a_link_that_clears() {
 
 // Every invoice is also sent to Ann, and has to be sent to someone.
 fn force_required_links() {
-  var s = sample(:block)
+  var s = billed_sample(:block)
   invoices = s.shop.ids<Invoice>()
   for invoice in invoices { s.shop.set_link(s.sent_to, invoice, s.ann) }
   s.shop.require_link(s.sent_to)
@@ -115,10 +70,10 @@ fn force_required_links() {
     for invoice in invoices { tx.set_link(s.sent_to, invoice, s.bob) }
   })
 
-  s.check_erased()
+  check_erased(s)
 }
 
 fn main() {
   compare_with_a_link_that_clears()
-  _ = timed("required links: refused, rolled back and then set again", force_required_links)
+  timed("required links: refused, rolled back and then set again", force_required_links)
 }

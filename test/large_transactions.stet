@@ -1,73 +1,34 @@
 // A transaction's cost has to follow what it touches, and not the size of the tables.
 
-import tables { Catalog, Holds, Id, Incomplete, Link, LinkTo, Table }
+import tables { Catalog, Id, Incomplete, Link, LinkTo }
+import ./support/shop { Customer, GaveUp, Line, Order, Product, Shop }
+import ./support/timing { timed }
 
 const customer_count = 50_000
 const transaction_count = 10_000
 
-data Customer { visits: List<Int> = [] }
-data Order {}
-data Line {}
-data Product {}
-
-data Books {
-  customers: Table<Customer> = Table.new("customers"),
-  orders: Table<Order> = Table.new("orders"),
-  lines: Table<Line> = Table.new("lines"),
-  products: Table<Product> = Table.new("products"),
-}
-
-Books is Holds<Customer> {
-  fn table(self) -> read Table<Customer> { @customers }
-  fn edit_table(edit self, change: fn(edit Table<Customer>)) { change(edit @customers) }
-}
-
-Books is Holds<Order> {
-  fn table(self) -> read Table<Order> { @orders }
-  fn edit_table(edit self, change: fn(edit Table<Order>)) { change(edit @orders) }
-}
-
-Books is Holds<Line> {
-  fn table(self) -> read Table<Line> { @lines }
-  fn edit_table(edit self, change: fn(edit Table<Line>)) { change(edit @lines) }
-}
-
-Books is Holds<Product> {
-  fn table(self) -> read Table<Product> { @products }
-  fn edit_table(edit self, change: fn(edit Table<Product>)) { change(edit @products) }
-}
-
 // Every line is of one product, so each rollback also mends a very long list of referrers.
 data Links { placed_by: Link<Order, Customer>, part_of: Link<Line, Order>, of_tea: LinkTo<Line> }
-data GaveUp {}
 
-fn place_order(edit shop: Catalog<Books>, links: Links, customer: Id<Customer>) {
+fn place_order(edit shop: Catalog<Shop>, links: Links, customer: Id<Customer>) {
   order = shop.insert(Order {}, [links.placed_by.to(customer)])
   for _ in 0..4 {
     _ = shop.insert(Line {}, [links.part_of.to(order), links.of_tea])
   }
 }
 
-fn check_counts(shop: Catalog<Books>, expected: (Int, Int, Int)) {
+fn check_counts(shop: Catalog<Shop>, expected: (Int, Int, Int)) {
   counts = (Int(shop.count<Customer>()), Int(shop.count<Order>()), Int(shop.count<Line>()))
   if counts != expected { panic("the counts are {counts}, and not {expected}") }
 }
 
-fn timed<E>(title: Str, work: fn() fails E) -> Duration fails E {
-  start = Clock.monotonic()
-  work()
-  elapsed = Clock.monotonic() - start
-  Console.print("{title}: {elapsed.ms()} ms")
-  elapsed
-}
-
 // Deletes one customer, and places an order for the last.
-fn churn(edit shop: Catalog<Books>, links: Links, customers: [Id<Customer>], number: Int) {
+fn churn(edit shop: Catalog<Shop>, links: Links, customers: [Id<Customer>], number: Int) {
   shop.apply(shop.plan_delete(customers[number]))
   place_order(edit shop, links, customers[customers.size - 1])
 }
 
-fn compare_with_plain_edits(edit shop: Catalog<Books>, links: Links) {
+fn compare_with_plain_edits(edit shop: Catalog<Shop>, links: Links) {
   customers = shop.ids<Customer>()
   var plain = copy shop
   outside = timed("the edits outside transactions", () => {
@@ -89,7 +50,7 @@ fn compare_with_plain_edits(edit shop: Catalog<Books>, links: Links) {
   if inside > outside * 5 + 500ms { panic("the transactions were too slow") }
 }
 
-fn delete_everything_and_give_up(edit shop: Catalog<Books>) {
+fn delete_everything_and_give_up(edit shop: Catalog<Shop>) {
   plan = shop.plan_delete_all(shop.ids<Customer>().map(id => id.record))
   shop.transaction((edit tx) => {
     tx.apply(plan)
@@ -100,7 +61,7 @@ fn delete_everything_and_give_up(edit shop: Catalog<Books>) {
   check_counts(shop, (45_000, 185_000, 740_000))
 }
 
-fn require_what_no_line_has(edit shop: Catalog<Books>) {
+fn require_what_no_line_has(edit shop: Catalog<Shop>) {
   var gap_count = 0
   shop.transaction(
     (edit tx) => tx.require_link(tx.add_link<Line, Line>("follows", :block))
@@ -112,7 +73,7 @@ fn require_what_no_line_has(edit shop: Catalog<Books>) {
 }
 
 // Copying the value at each update would take quadratic time.
-fn grow_one_value(edit shop: Catalog<Books>) {
+fn grow_one_value(edit shop: Catalog<Shop>) {
   customer = shop.insert(Customer {})
   shop.transaction((edit tx) => {
     for visit in 0..1_000_000 { tx.update(customer, (edit it) => it.visits.push(visit)) }
@@ -120,7 +81,7 @@ fn grow_one_value(edit shop: Catalog<Books>) {
 }
 
 fn main() {
-  var shop = Catalog.new(Books {})
+  var shop = Catalog.new(Shop {})
   placed_by = shop.add_link<Order, Customer>("placed by", :cascade)
   part_of = shop.add_link<Line, Order>("part of", :cascade)
   of_product = shop.add_link<Line, Product>("of product", :block)
@@ -133,7 +94,7 @@ fn main() {
   }
 
   compare_with_plain_edits(edit shop, links)
-  _ = timed("deleting everything, rolled back", () => delete_everything_and_give_up(edit shop))
-  _ = timed("a requirement that every line lacks", () => require_what_no_line_has(edit shop))
-  _ = timed("a million updates of one growing value", () => grow_one_value(edit shop))
+  timed("deleting everything, rolled back", () => delete_everything_and_give_up(edit shop))
+  timed("a requirement that every line lacks", () => require_what_no_line_has(edit shop))
+  timed("a million updates of one growing value", () => grow_one_value(edit shop))
 }

@@ -1,26 +1,9 @@
 // Ids have to stay apart when a million of them are undone, or come from a million catalogs.
 
-import tables { Catalog, Holds, Id, Missing, Table }
+import tables { Catalog, Id, Missing }
+import ./support/shop { Customer, Order, Shop }
 
 const size = 1_000_000
-
-data Customer {}
-data Order { cents: Int }
-
-data Shop {
-  customers: Table<Customer> = Table.new("customers"),
-  orders: Table<Order> = Table.new("orders"),
-}
-
-Shop is Holds<Customer> {
-  fn table(self) -> read Table<Customer> { @customers }
-  fn edit_table(edit self, change: fn(edit Table<Customer>)) { change(edit @customers) }
-}
-
-Shop is Holds<Order> {
-  fn table(self) -> read Table<Order> { @orders }
-  fn edit_table(edit self, change: fn(edit Table<Order>)) { change(edit @orders) }
-}
 
 fn keep_undone_ids() {
   var shop = Catalog.new(Shop {}), kept = Set<Id<Order>>()
