@@ -3,7 +3,8 @@
 // Planning follows every cascade before it looks at any other link. Deciding on the way would let a
 // record block a deletion that's about to reach it by a longer path.
 
-import ./graph { Graph, Missing }
+import ./failures { Missing }
+import ./graph { Graph }
 import ./ids { Names, RecordId, Reference }
 import ./relation { OnDelete }
 import ./revision { Revision }

@@ -1,6 +1,7 @@
 // The part of a catalog that knows nothing of its user's types: which records exist, and how they
 // are linked.
 
+import ./failures { Incomplete, LinkError, Missing }
 import ./ids { Gap, LinkId, Names, RecordId, Reference }
 import ./journal { Journal, State }
 import ./relation { Cut, OnDelete, Relation }
@@ -103,46 +104,6 @@ internal type Graph {
       (old @records).has(record) or record.stamp == @revision.stamp
     }
   }
-
-// The record was deleted, or its id came from another catalog.
-pub type Missing { pub readonly record: RecordId, label: Text }
-
-internal fn Missing.new(record: RecordId, take label: Text) -> Missing { Missing { record, label } }
-
-Missing is Shown {
-  fn text(self) -> Text { "{@label} doesn't exist" }
-}
-
-// Each case holds the link's name.
-//   required           A record would lack a required link.
-//   cleared_on_delete  A link that a deletion clears can't be required.
-//   given_twice        A new record was given two targets for one link.
-pub type LinkError = required(Text) | cleared_on_delete(Text) | given_twice(Text)
-
-LinkError is Shown {
-  fn text(self) -> Text {
-    match self {
-      :required(link) => "a record would lack the required link \"{link}\""
-      :cleared_on_delete(link) =>
-        "the link \"{link}\" can't be required, since a deletion clears it"
-      :given_twice(link) => "the link \"{link}\" was given twice"
-    }
-  }
-}
-
-// A transaction would have left records without links that are required, so it was rolled back.
-pub type Incomplete {
-  // In the order that the links were declared, and then oldest record first.
-  pub readonly gaps: List<Gap>,
-  names: Frozen<Names>,
-}
-
-Incomplete is Shown {
-  fn text(self) -> Text {
-    gaps = @gaps.map(gap => "{@names.record(gap.record)} lacks \"{@names.link(gap.link)}\"")
-    "can't commit without the required links: {gaps.join(", ")}"
-  }
-}
 
 // One link of a record that's about to be inserted.
 internal data Pointer { link: LinkId, target: RecordId }
@@ -496,7 +457,7 @@ internal fn Graph.commit(edit self) fails Incomplete {
   if @journal.savepoints.size == 1 {
     var gaps = @journal.deferred.members.keys().filter(gap => @has_gap(gap))
     gaps.sort_by(gap => (gap.link.number, gap.record.number))
-    if not gaps.is_empty() { fail Incomplete { gaps, names: @names } }
+    if not gaps.is_empty() { fail Incomplete(gaps, @names) }
   }
 
   @journal.commit()

@@ -3,7 +3,8 @@
 
 part proofs/transactions
 
-import ./graph { Graph, Incomplete, Pointer }
+import ./failures { Incomplete }
+import ./graph { Graph, Pointer }
 import ./ids { Gap }
 import ./originals { Step }
 import ./tables {

@@ -6,6 +6,7 @@
 pub module
 
 import ./deletion
+import ./failures
 import ./graph { Graph, Pointer }
 import ./ids
 import ./originals { Originals, Step }
@@ -21,9 +22,9 @@ pub type Plan = deletion.Plan
 pub type Deletion = deletion.Deletion
 pub type Blocked = deletion.Blocked
 pub type Stale = deletion.Stale
-pub type Missing = graph.Missing
-pub type LinkError = graph.LinkError
-pub type Incomplete = graph.Incomplete
+pub type Missing = failures.Missing
+pub type LinkError = failures.LinkError
+pub type Incomplete = failures.Incomplete
 pub type Gap = ids.Gap
 
 // Refers to a record of type T, in the catalog that it came from and in later copies of that. In
