@@ -4,7 +4,7 @@
 // record block a deletion that's about to reach it by a longer path.
 
 import ./failures { Missing }
-import ./graph { Graph }
+import ./register { Register }
 import ./ids { Names, RecordId, Reference }
 import ./relation { OnDelete }
 import ./revision { Revision }
@@ -90,77 +90,89 @@ type Doomed { deletions: List<Deletion> = [], positions: Map<RecordId, Size> = M
     }
   }
 
-internal fn plan(graph: Graph, roots: [RecordId]) -> Plan fails Missing | Blocked {
-  spec reached = follow_cascades(graph, roots)
+internal fn plan(register: Register, roots: [RecordId]) -> Plan fails Missing | Blocked {
+  spec reached = follow_cascades(register, roots)
 
   claim terminates
-  claim (fails Missing) == any root in roots { not graph.records.has(root) }
+  claim (fails Missing) == any root in roots { not register.records.has(root) }
   claim if succeeds { result.deleted == reached.deletions }
-  claim if succeeds { result.cleared == reached.broken_references(graph, :clear) }
+  claim if succeeds {
+    result.cleared == reached.broken_references(register, :clear)
+  }
+
   claim if succeeds {
     every record: RecordId { result.deletes(record) == reached.positions.has(record) }
   }
 
   claim if succeeds {
-    every it in result.deleted { graph.records.has(it.record) }
+    every it in result.deleted { register.records.has(it.record) }
   }
 
-  claim if succeeds { result.roots == roots and result.revision == graph.revision }
-  claim if succeeds { identical(result.names, graph.names) }
+  claim if succeeds {
+    result.roots == roots and result.revision == register.revision
+  }
+
+  claim if succeeds { identical(result.names, register.names) }
   claim if succeeds { result.blocking.is_empty() }
   claim if succeeds {
-    every it: Reference { not (graph.holds_as(it, :block) and reached.breaks(it)) }
+    every it: Reference { not (register.holds_as(it, :block) and reached.breaks(it)) }
   }
 
   claim if succeeds {
     every it: Reference {
-      result.cleared.has(it) == (graph.holds_as(it, :clear) and reached.breaks(it))
+      result.cleared.has(it) == (register.holds_as(it, :clear) and reached.breaks(it))
     }
   }
 
   claim if fails Blocked(refusal) {
-    is_path(graph, roots, refusal.chain)
-      and graph.holds_as(refusal.chain[refusal.chain.size - 1], :block)
+    is_path(register, roots, refusal.chain)
+      and register.holds_as(refusal.chain[refusal.chain.size - 1], :block)
       and reached.breaks(refusal.chain[refusal.chain.size - 1])
   }
 
-  for root in roots { graph.check_exists(root, root.table) }
+  for root in roots { register.check_exists(root, root.table) }
 
-  doomed = follow_cascades(graph, roots)
-  if doomed.broken_references(graph, :block).first() is some(nearest) {
-    fail Blocked { chain: doomed.chain_to(nearest), is_forced: false, names: graph.names }
+  doomed = follow_cascades(register, roots)
+  if doomed.broken_references(register, :block).first() is some(nearest) {
+    fail Blocked { chain: doomed.chain_to(nearest), is_forced: false, names: register.names }
   }
 
-  doomed.into_plan(graph, roots, [])
+  doomed.into_plan(register, roots, [])
 }
 
 // Lists the links that would block the deletion, where `plan` refuses it.
-internal fn plan_forced(graph: Graph, roots: [RecordId]) -> Plan fails Missing {
-  spec reached = follow_cascades(graph, roots)
+internal fn plan_forced(register: Register, roots: [RecordId]) -> Plan fails Missing {
+  spec reached = follow_cascades(register, roots)
 
   claim terminates
-  claim fails == any root in roots { not graph.records.has(root) }
+  claim fails == any root in roots { not register.records.has(root) }
   claim if succeeds { result.deleted == reached.deletions }
-  claim if succeeds { result.cleared == reached.broken_references(graph, :clear) }
+  claim if succeeds {
+    result.cleared == reached.broken_references(register, :clear)
+  }
+
   claim if succeeds {
     every record: RecordId { result.deletes(record) == reached.positions.has(record) }
   }
 
   claim if succeeds {
-    every it in result.deleted { graph.records.has(it.record) }
+    every it in result.deleted { register.records.has(it.record) }
   }
 
-  claim if succeeds { result.roots == roots and result.revision == graph.revision }
-  claim if succeeds { identical(result.names, graph.names) }
+  claim if succeeds {
+    result.roots == roots and result.revision == register.revision
+  }
+
+  claim if succeeds { identical(result.names, register.names) }
   claim if succeeds {
     every it: Reference {
-      result.cleared.has(it) == (graph.holds_as(it, :clear) and reached.breaks(it))
+      result.cleared.has(it) == (register.holds_as(it, :clear) and reached.breaks(it))
     }
   }
 
   claim if succeeds {
     every it: Reference {
-      result.blocking.has(it) == (graph.holds_as(it, :block) and reached.breaks(it))
+      result.blocking.has(it) == (register.holds_as(it, :block) and reached.breaks(it))
     }
   }
 
@@ -168,26 +180,26 @@ internal fn plan_forced(graph: Graph, roots: [RecordId]) -> Plan fails Missing {
   claim if succeeds {
     every it: Reference {
       (result.cleared.has(it) or result.blocking.has(it))
-        == (graph.holds(it) and result.deletes(it.target) and not result.deletes(it.referrer))
+        == (register.holds(it) and result.deletes(it.target) and not result.deletes(it.referrer))
     }
   }
 
-  for root in roots { graph.check_exists(root, root.table) }
+  for root in roots { register.check_exists(root, root.table) }
 
-  doomed = follow_cascades(graph, roots)
-  blocking = doomed.broken_references(graph, :block)
-  doomed.into_plan(graph, roots, blocking)
+  doomed = follow_cascades(register, roots)
+  blocking = doomed.broken_references(register, :block)
+  doomed.into_plan(register, roots, blocking)
 }
 
-internal fn apply(edit graph: Graph, previewed: Plan) fails Stale | Blocked {
-  claim if previewed.revision != old graph.revision { fails Stale }
+internal fn apply(edit register: Register, previewed: Plan) fails Stale | Blocked {
+  claim if previewed.revision != old register.revision { fails Stale }
 
   // Whatever stops a plan that isn't stale shows a real chain, from a record that was asked for to
   // a survivor.
   claim succeeds or (fails Stale) or (fails Blocked)
   claim if fails Blocked(refusal) {
-    is_path(graph, previewed.roots, refusal.chain)
-      and graph.holds_as(refusal.chain[refusal.chain.size - 1], :block)
+    is_path(register, previewed.roots, refusal.chain)
+      and register.holds_as(refusal.chain[refusal.chain.size - 1], :block)
       and previewed.deletes(refusal.chain[refusal.chain.size - 1].target)
       and not previewed.deletes(refusal.blocker())
   }
@@ -195,36 +207,37 @@ internal fn apply(edit graph: Graph, previewed: Plan) fails Stale | Blocked {
   // It ends at the first required link in the plan's list.
   claim if fails Blocked(refusal) {
     refusal.is_forced
-      and previewed.blocking.first_where(it => graph.is_required(it.link))
+      and previewed.blocking.first_where(it => register.is_required(it.link))
         == refusal.chain[refusal.chain.size - 1]
   }
 
-  claim if plan(old graph, previewed.roots) returns fresh and identical(fresh, previewed) {
+  claim if plan(old register, previewed.roots) returns fresh and identical(fresh, previewed) {
     succeeds
   }
 
-  claim if plan_forced(old graph, previewed.roots) returns fresh and identical(fresh, previewed) {
-    if (old graph).can_clear(previewed.blocking) { succeeds } else { fails Blocked }
+  claim if plan_forced(old register, previewed.roots) returns fresh
+      and identical(fresh, previewed) {
+    if (old register).can_clear(previewed.blocking) { succeeds } else { fails Blocked }
   }
 
   claim if fails {
-    identical(graph, old graph)
+    identical(register, old register)
   } else {
-    graph.revision.count > old graph.revision.count
+    register.revision.count > old register.revision.count
   }
 
   // The preview is the whole truth.
   claim if succeeds {
     every record: RecordId {
-      graph.records.has(record)
-        == ((old graph).records.has(record) and not previewed.deletes(record))
+      register.records.has(record)
+        == ((old register).records.has(record) and not previewed.deletes(record))
     }
   }
 
   claim if succeeds {
     every it: Reference {
-      graph.holds(it)
-        == ((old graph).holds(it)
+      register.holds(it)
+        == ((old register).holds(it)
           and not previewed.deletes(it.referrer)
           and not previewed.cleared.has(it)
           and not previewed.blocking.has(it))
@@ -233,19 +246,19 @@ internal fn apply(edit graph: Graph, previewed: Plan) fails Stale | Blocked {
 
   // A survivor never loses a link that wasn't declared to be cleared, unless it was forced.
   claim every it: Reference {
-    if (old graph).holds(it) and graph.records.has(it.referrer) {
-      graph.holds(it)
-        or (old graph).holds_as(it, :clear)
-        or ((old graph).holds_as(it, :block) and previewed.blocking.has(it))
+    if (old register).holds(it) and register.records.has(it.referrer) {
+      register.holds(it)
+        or (old register).holds_as(it, :clear)
+        or ((old register).holds_as(it, :block) and previewed.blocking.has(it))
     }
   }
 
-  if previewed.revision != graph.revision { fail Stale {} }
+  if previewed.revision != register.revision { fail Stale {} }
 
   // Two copies of a catalog could draw the same stamp, and sound links mustn't depend on luck. So
   // the plan is made again, and one whose effect would be different here is stale too. That
   // includes an ordinary plan that would be blocked here, since it lists no blocking links.
-  current = plan_forced(graph, previewed.roots) catch _ { fail Stale {} }
+  current = plan_forced(register, previewed.roots) catch _ { fail Stale {} }
   if current.deleted != previewed.deleted
       or current.cleared != previewed.cleared
       or current.blocking != previewed.blocking {
@@ -253,49 +266,51 @@ internal fn apply(edit graph: Graph, previewed: Plan) fails Stale | Blocked {
   }
 
   // A required link wins over forcing. In a transaction, that's left to the commit.
-  if not graph.journal.is_open()
-      and current.blocking.first_where(it => graph.is_required(it.link)) is some(required) {
-    chain = follow_cascades(graph, previewed.roots).chain_to(required)
-    fail Blocked { chain, is_forced: true, names: graph.names }
+  if not register.journal.is_open()
+      and current.blocking.first_where(it => register.is_required(it.link)) is some(required) {
+    chain = follow_cascades(register, previewed.roots).chain_to(required)
+    fail Blocked { chain, is_forced: true, names: register.names }
   }
 
   doomed = current.deleted.map(deletion => deletion.record)
-  graph.remove(doomed, current.blocking)
+  register.remove(doomed, current.blocking)
 }
 
 // Searches breadth first, with the list of deletions as its queue.
-fn follow_cascades(graph: Graph, roots: [RecordId]) -> Doomed {
+fn follow_cascades(register: Register, roots: [RecordId]) -> Doomed {
   claim every root in roots { not result.spares(root) }
-  claim every it: Reference { not (graph.holds_as(it, :cascade) and result.breaks(it)) }
-  claim result.is_justified(graph, roots)
+  claim every it: Reference { not (register.holds_as(it, :cascade) and result.breaks(it)) }
+  claim result.is_justified(register, roots)
   claim terminates
 
   var doomed = Doomed {}, next = 0
   for done, root in roots {
     invariant every earlier in roots[..done] { not doomed.spares(earlier) }
-    invariant doomed.is_justified(graph, roots)
+    invariant doomed.is_justified(register, roots)
 
     doomed.add(Deletion { record: root, cause: none })
   }
 
   while next < doomed.deletions.size {
-    decreases graph.records.members.size + roots.size - next
+    decreases register.records.members.size + roots.size - next
     invariant every root in roots { not doomed.spares(root) }
-    invariant doomed.is_justified(graph, roots)
+    invariant doomed.is_justified(register, roots)
     invariant every it: Reference {
-      if graph.holds_as(it, :cascade) and doomed.breaks(it) { doomed.positions[it.target] >= next }
+      if register.holds_as(it, :cascade) and doomed.breaks(it) {
+        doomed.positions[it.target] >= next
+      }
     }
 
     // No record is listed twice, so the list can't outgrow the catalog, whatever circles it has.
-    proof pigeonhole(doomed.deletions, it => it.record, graph.records.members.keys() + roots)
+    proof pigeonhole(doomed.deletions, it => it.record, register.records.members.keys() + roots)
     target = doomed.deletions[next].record
-    references = graph.references_to(target, :cascade)
+    references = register.references_to(target, :cascade)
     for done, reference in references {
       invariant doomed.positions.get(target) == next
       invariant every root in roots { not doomed.spares(root) }
-      invariant doomed.is_justified(graph, roots)
+      invariant doomed.is_justified(register, roots)
       invariant every it: Reference {
-        if graph.holds_as(it, :cascade) and doomed.breaks(it) {
+        if register.holds_as(it, :cascade) and doomed.breaks(it) {
           doomed.positions[it.target] >= next
         }
       }
@@ -313,18 +328,18 @@ fn follow_cascades(graph: Graph, roots: [RecordId]) -> Doomed {
 
 fn Doomed.into_plan(
   take self,
-  graph: Graph,
+  register: Register,
   roots: [RecordId],
   take blocking: List<Reference>,
 ) -> Plan {
-  cleared = @broken_references(graph, :clear)
+  cleared = @broken_references(register, :clear)
   Plan {
     deleted: @deletions,
     cleared,
     blocking,
     roots,
-    revision: graph.revision,
-    names: graph.names,
+    revision: register.revision,
+    names: register.names,
   }
 }
 
@@ -343,19 +358,19 @@ fn Doomed.add(edit self, deletion: Deletion) {
 
 // Returns the references from survivors to doomed records, by the links that have that rule. Those
 // nearest to a root come first.
-fn Doomed.broken_references(self, graph: Graph, on_delete: OnDelete) -> List<Reference> {
+fn Doomed.broken_references(self, register: Register, on_delete: OnDelete) -> List<Reference> {
   claim every it: Reference {
-    result.has(it) == (graph.holds_as(it, on_delete) and @breaks(it))
+    result.has(it) == (register.holds_as(it, on_delete) and @breaks(it))
   }
 
   var broken = List<Reference>()
   for done, deletion in @deletions {
     invariant every it: Reference {
       broken.has(it)
-        == (graph.holds_as(it, on_delete) and @breaks(it) and @positions[it.target] < done)
+        == (register.holds_as(it, on_delete) and @breaks(it) and @positions[it.target] < done)
     }
 
-    references = graph.references_to(deletion.record, on_delete)
+    references = register.references_to(deletion.record, on_delete)
     broken.append(references.filter(it => @spares(it.referrer)))
   }
 
@@ -402,18 +417,18 @@ spec fn Doomed.is_cause(self, reference: Reference) -> Bool {
 }
 
 // Whether each doomed record is a root, or has a cascading link as its cause.
-spec fn Doomed.is_justified(self, graph: Graph, roots: [RecordId]) -> Bool {
+spec fn Doomed.is_justified(self, register: Register, roots: [RecordId]) -> Bool {
   every deletion in @deletions {
     match deletion.cause {
-      some(cause) => graph.holds_as(cause, :cascade)
+      some(cause) => register.holds_as(cause, :cascade)
       none => roots.has(deletion.record)
     }
   }
 }
 
 // Whether the chain starts at a root, and cascades from there to the target of its last reference.
-spec fn is_path(graph: Graph, roots: [RecordId], chain: [Reference]) -> Bool {
+spec fn is_path(register: Register, roots: [RecordId], chain: [Reference]) -> Bool {
   chain.size > 0 and roots.has(chain[0].target) and every at in 1..chain.size {
-    graph.holds_as(chain[at - 1], :cascade) and chain[at].target == chain[at - 1].referrer
+    register.holds_as(chain[at - 1], :cascade) and chain[at].target == chain[at - 1].referrer
   }
 }

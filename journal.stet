@@ -1,11 +1,11 @@
-// What the open transactions have done to a graph, so that it can be undone.
+// What the open transactions have done to a register, so that it can be undone.
 
 import ./ids { Gap, RecordId }
 import ./relation { Cut, Relation, is_cut }
 import ./revision { Revision }
 import ./shrinking { ShrinkingSet }
 
-// One edit of a graph. A link is given by its number.
+// One edit of a register. A link is given by its number.
 //   declared  A link was added, as the last one.
 //   required  A link that wasn't required now is.
 //   inserted  A record was added, with its links.
@@ -18,7 +18,7 @@ internal type Change =
   | relinked(Size, RecordId, List<Cut>)
   | removed(List<RecordId>, List<Cut>)
 
-// A graph's records and links at one moment. Only proofs keep these.
+// A register's records and links at one moment. Only proofs keep these.
 internal spec data State { records: ShrinkingSet<RecordId>, links: List<Relation> }
 
 // Where a transaction began.
@@ -73,7 +73,7 @@ internal fn Journal.innermost(self) -> (Size, Revision?) {
   (@savepoints.size, @savepoints.last()?.id)
 }
 
-// Here and in `note`, the graph's records and links are only passed for the proofs.
+// Here and in `note`, the register's records and links are only passed for the proofs.
 internal fn Journal.begin(
   edit self,
   id: Revision,

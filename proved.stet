@@ -4,7 +4,7 @@
 part proofs/transactions
 
 import ./failures { Incomplete }
-import ./graph { Graph, Pointer }
+import ./register { Register, Pointer }
 import ./ids { Gap }
 import ./originals { Step }
 import ./tables {
@@ -51,11 +51,11 @@ fn attempt(edit catalog: Catalog<Project>, change: Edit) -> Bool {
   claim if is_in_step(old catalog) { is_in_step(catalog) }
   claim if is_in_step(old catalog) { keeps_numbers(catalog.tables, old catalog.tables) }
   claim if is_in_step(old catalog) { keeps_originals(catalog, old catalog) }
-  claim keeps_links(catalog.graph, old catalog.graph)
+  claim keeps_links(catalog.register, old catalog.register)
   claim if result {
-    catalog.graph.revision.count > old catalog.graph.revision.count
+    catalog.register.revision.count > old catalog.register.revision.count
   } else {
-    is_restored(catalog.graph, old catalog.graph)
+    is_restored(catalog.register, old catalog.register)
   }
 
   match change {
@@ -80,11 +80,11 @@ fn attempt_all(edit catalog: Catalog<Project>, changes: [Edit]) -> Bool {
   claim if is_in_step(old catalog) { is_in_step(catalog) }
   claim if is_in_step(old catalog) { keeps_numbers(catalog.tables, old catalog.tables) }
   claim if is_in_step(old catalog) { keeps_originals(catalog, old catalog) }
-  claim keeps_links(catalog.graph, old catalog.graph)
+  claim keeps_links(catalog.register, old catalog.register)
   claim if result {
-    catalog.graph.revision.count > old catalog.graph.revision.count
+    catalog.register.revision.count > old catalog.register.revision.count
   } else {
-    is_restored(catalog.graph, old catalog.graph)
+    is_restored(catalog.register, old catalog.register)
   }
 
   var is_edited = false
@@ -92,11 +92,11 @@ fn attempt_all(edit catalog: Catalog<Project>, changes: [Edit]) -> Bool {
     invariant if is_in_step(old catalog) { is_in_step(catalog) }
     invariant if is_in_step(old catalog) { keeps_numbers(catalog.tables, old catalog.tables) }
     invariant if is_in_step(old catalog) { keeps_originals(catalog, old catalog) }
-    invariant keeps_links(catalog.graph, old catalog.graph)
+    invariant keeps_links(catalog.register, old catalog.register)
     invariant if is_edited {
-      catalog.graph.revision.count > old catalog.graph.revision.count
+      catalog.register.revision.count > old catalog.register.revision.count
     } else {
-      is_restored(catalog.graph, old catalog.graph)
+      is_restored(catalog.register, old catalog.register)
     }
 
     if attempt(edit catalog, change) { is_edited = true }
@@ -114,11 +114,11 @@ pub fn transact(
   edit ended: Catalog<Project>,
 ) -> Bool {
   // A transaction that fails leaves every record, value, link and requirement as it was.
-  claim if fails { is_restored(catalog.graph, old catalog.graph) }
+  claim if fails { is_restored(catalog.register, old catalog.register) }
   claim if fails and is_in_step(old catalog) { has_same_values(catalog, old catalog) }
 
   // One that commits keeps all that its block did.
-  claim if succeeds { catalog.graph.is_unedited(ended.graph) }
+  claim if succeeds { catalog.register.is_unedited(ended.register) }
   claim if succeeds and is_in_step(old catalog) { has_same_values(catalog, ended) }
 
   // It fails only if its block does, or if it's the outermost and a required link is lacking.
@@ -126,21 +126,21 @@ pub fn transact(
   claim (fails Incomplete)
     == (ending == :normal
       and not (old catalog).is_in_transaction()
-      and any gap: Gap { ended.graph.state().has_gap(gap) })
+      and any gap: Gap { ended.register.state().has_gap(gap) })
   claim if fails Incomplete(refusal) {
-    every gap: Gap { refusal.gaps.has(gap) == ended.graph.state().has_gap(gap) }
+    every gap: Gap { refusal.gaps.has(gap) == ended.register.state().has_gap(gap) }
   }
 
   // The rest is what `attempt` claims of every edit.
   claim if is_in_step(old catalog) { is_in_step(catalog) }
   claim if is_in_step(old catalog) { keeps_numbers(catalog.tables, old catalog.tables) }
   claim if is_in_step(old catalog) { keeps_originals(catalog, old catalog) }
-  claim keeps_links(catalog.graph, old catalog.graph)
+  claim keeps_links(catalog.register, old catalog.register)
   claim if succeeds {
     if result {
-      catalog.graph.revision.count > old catalog.graph.revision.count
+      catalog.register.revision.count > old catalog.register.revision.count
     } else {
-      is_restored(catalog.graph, old catalog.graph)
+      is_restored(catalog.register, old catalog.register)
     }
   }
 
@@ -186,11 +186,11 @@ fn make_call<Tables: Checked + Holds<From> + Holds<To>, From: Owned + Copy, To: 
 ) {
   claim if Tables.in_step(old catalog) { Tables.in_step(catalog) }
   claim if Tables.in_step(old catalog) { Tables.can_undo(catalog, old catalog) }
-  claim keeps_links(catalog.graph, old catalog.graph)
+  claim keeps_links(catalog.register, old catalog.register)
   claim if succeeds {
-    catalog.graph.revision.count > old catalog.graph.revision.count
+    catalog.register.revision.count > old catalog.register.revision.count
   } else {
-    catalog.graph.is_unedited(old catalog.graph)
+    catalog.register.is_unedited(old catalog.register)
   }
 
   match call {
@@ -215,10 +215,10 @@ pub fn plan_then_edit(
   claim if succeeds { not result }
 
   plan = if is_forced { catalog.plan_forced_delete(id) } else { catalog.plan_delete(id) }
-  spec planned_at = catalog.graph.revision.count
+  spec planned_at = catalog.register.revision.count
   var is_edited = false
   for change in changes {
-    invariant catalog.graph.revision.count >= planned_at + Int(is_edited)
+    invariant catalog.register.revision.count >= planned_at + Int(is_edited)
 
     if attempt(edit catalog, change) { is_edited = true }
   }
@@ -237,7 +237,7 @@ pub fn plan_then_apply(edit catalog: Catalog<Project>, id: Id<Task>) {
 
 // Nor is a forced one, unless it would clear a required link outside a transaction.
 pub fn force_then_apply(edit catalog: Catalog<Project>, records: [RecordId]) {
-  spec before = old catalog.graph
+  spec before = old catalog.register
 
   claim if (old catalog).plan_forced_delete_all(records) returns preview {
     if before.can_clear(preview.blocking) { succeeds } else { fails Blocked }
@@ -246,10 +246,10 @@ pub fn force_then_apply(edit catalog: Catalog<Project>, records: [RecordId]) {
   // No record is deleted for blocking. Each one that goes was named, or cascades from one that
   // goes.
   claim every record in before.records.members {
-    catalog.graph.records.has(record) or records.has(record) or any it: Reference {
+    catalog.register.records.has(record) or records.has(record) or any it: Reference {
       it.referrer == record
         and before.holds_as(it, :cascade)
-        and not catalog.graph.records.has(it.target)
+        and not catalog.register.records.has(it.target)
     }
   }
 
@@ -259,8 +259,8 @@ pub fn force_then_apply(edit catalog: Catalog<Project>, records: [RecordId]) {
 // An ordinary plan never costs a survivor a blocking link, whatever catalog it's applied to.
 pub fn apply_unforced(edit catalog: Catalog<Project>, source: Catalog<Project>, id: Id<Task>) {
   claim every it: Reference {
-    if (old catalog.graph).holds_as(it, :block) and catalog.graph.records.has(it.referrer) {
-      catalog.graph.holds(it)
+    if (old catalog.register).holds_as(it, :block) and catalog.register.records.has(it.referrer) {
+      catalog.register.holds(it)
     }
   }
 
@@ -318,7 +318,7 @@ pub proof fn target_reads_register(
   person: Id<Person>,
 ) {
   require catalog.declares(link)
-  claim (catalog.target(link, task) == person) == catalog.graph.holds(Reference {
+  claim (catalog.target(link, task) == person) == catalog.register.holds(Reference {
     referrer: task.record,
     link: link.id,
     target: person.record,
@@ -330,11 +330,11 @@ pub fn insert_task(edit catalog: Catalog<Project>, task: Task, links: [LinkTo<Ta
   spec pointers = links.map(link => link.pointer)
 
   claim catalog.tables.tasks.number is some(number)
-    and succeeds == (old catalog.graph).allows(number, pointers)
+    and succeeds == (old catalog.register).allows(number, pointers)
   claim if succeeds { catalog.get(result) == task }
   claim if succeeds {
     every it: Pointer {
-      pointers.has(it) == catalog.graph.holds(Reference {
+      pointers.has(it) == catalog.register.holds(Reference {
         referrer: result.record,
         link: it.link,
         target: it.target,
@@ -348,14 +348,14 @@ pub fn insert_task(edit catalog: Catalog<Project>, task: Task, links: [LinkTo<Ta
 // Inserts a record in each of any two catalogs, which may be copies of one, and returns whether
 // they got the same id. That takes two draws from Random that are equal.
 pub fn insert_in_both(edit one: Catalog<Project>, edit other: Catalog<Project>) -> Bool {
-  claim if succeeds and result { one.graph.revision.stamp == other.graph.revision.stamp }
+  claim if succeeds and result { one.register.revision.stamp == other.register.revision.stamp }
 
   one.insert(Task { hours: 1 }).record == other.insert(Person { name: "Eve" }).record
 }
 
 // The same for declaring a link.
 pub fn add_link_in_both(edit one: Catalog<Project>, edit other: Catalog<Project>) -> Bool {
-  claim if result { one.graph.revision.stamp == other.graph.revision.stamp }
+  claim if result { one.register.revision.stamp == other.register.revision.stamp }
 
   one.add_link<Task, Person>("done by", :block).id
     == other.add_link<Task, Task>("part of", :cascade).id
@@ -386,7 +386,7 @@ pub fn apply_plan(edit catalog: Catalog<Project>, plan: Plan) {
   claim if is_in_step(old catalog) { is_in_step(catalog) }
   claim if is_in_step(old catalog) { keeps_numbers(catalog.tables, old catalog.tables) }
   claim if is_in_step(old catalog) { keeps_originals(catalog, old catalog) }
-  claim keeps_links(catalog.graph, old catalog.graph)
+  claim keeps_links(catalog.register, old catalog.register)
   claim if is_in_step(old catalog) and succeeds {
     lost_just<Project, Task>(catalog, old catalog, plan)
       and lost_just<Project, Person>(catalog, old catalog, plan)
@@ -425,11 +425,11 @@ fn without_values(
 // Whether the tables hold a value for just the records in the register. `start` shows that a new
 // catalog does, and `attempt` that every edit keeps it so. The other laws can then assume it.
 spec fn is_in_step(catalog: Catalog<Project>) -> Bool {
-  matches_register(catalog.tables.tasks, catalog.graph)
-    and matches_register(catalog.tables.people, catalog.graph)
-    and catalog.removers.size == catalog.graph.table_count()
+  matches_register(catalog.tables.tasks, catalog.register)
+    and matches_register(catalog.tables.people, catalog.register)
+    and catalog.removers.size == catalog.register.table_count()
     and is_enrolled(catalog.tables, catalog.removers)
-    and catalog.followers.size == catalog.graph.table_count()
+    and catalog.followers.size == catalog.register.table_count()
     and is_followed(catalog.tables, catalog.followers)
 }
 
@@ -457,16 +457,16 @@ spec fn is_followed(project: Project, followers: [fn(edit Project, Step)]) -> Bo
     }
 }
 
-spec fn matches_register<T: Owned>(table: Table<T>, graph: Graph) -> Bool {
+spec fn matches_register<T: Owned>(table: Table<T>, register: Register) -> Bool {
   table.originals.levels.size
-      == (if table.number is none { 0 } else { graph.journal.savepoints.size })
+      == (if table.number is none { 0 } else { register.journal.savepoints.size })
     and every record: RecordId {
-      table.values.has(record) == (table.number == record.table and graph.records.has(record))
+      table.values.has(record) == (table.number == record.table and register.records.has(record))
     }
 }
 
-spec fn is_restored(graph: Graph, before: Graph) -> Bool {
-  graph.revision == before.revision and graph.state().is_same(before.state())
+spec fn is_restored(register: Register, before: Register) -> Bool {
+  register.revision == before.revision and register.state().is_same(before.state())
 }
 
 spec fn has_same_values(catalog: Catalog<Project>, before: Catalog<Project>) -> Bool {
@@ -476,9 +476,9 @@ spec fn has_same_values(catalog: Catalog<Project>, before: Catalog<Project>) -> 
 
 // Whether each open transaction can still bring back the values that it began with.
 spec fn keeps_originals(catalog: Catalog<Project>, before: Catalog<Project>) -> Bool {
-  restores_like(catalog.tables.tasks, before.tables.tasks, before.graph.journal.savepoints.size)
+  restores_like(catalog.tables.tasks, before.tables.tasks, before.register.journal.savepoints.size)
     and restores_like(
-      catalog.tables.people, before.tables.people, before.graph.journal.savepoints.size,
+      catalog.tables.people, before.tables.people, before.register.journal.savepoints.size,
     )
 }
 
@@ -497,13 +497,13 @@ spec fn keeps_numbers(project: Project, before: Project) -> Bool {
 }
 
 // Whether it still has the same links, and the same transactions open.
-spec fn keeps_links(graph: Graph, before: Graph) -> Bool {
-  identical(graph.journal.savepoints, before.journal.savepoints)
-    and graph.links.size >= before.links.size
+spec fn keeps_links(register: Register, before: Register) -> Bool {
+  identical(register.journal.savepoints, before.journal.savepoints)
+    and register.links.size >= before.links.size
     and every number, link in before.links {
-      graph.links[number].id == link.id
-        and graph.links[number].from_table == link.from_table
-        and graph.links[number].to_table == link.to_table
+      register.links[number].id == link.id
+        and register.links[number].from_table == link.from_table
+        and register.links[number].to_table == link.to_table
     }
 }
 

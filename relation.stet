@@ -15,7 +15,7 @@ internal type Relation {
   internal readonly from_table: Size,
   internal readonly to_table: Size,
   internal readonly on_delete: OnDelete,
-  // Whether every record in from_table has to have a target. The graph enforces it.
+  // Whether every record in from_table has to have a target. The register enforces it.
   internal is_required: Bool = false,
   // What each referrer points at.
   internal readonly targets: ShrinkingMap<RecordId, RecordId> = ShrinkingMap.new(),

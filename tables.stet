@@ -1,13 +1,14 @@
 // Typed tables joined by declared links. Deleting a record cascades, clears links or is refused,
 // and the whole effect can be previewed.
 //
-// This module keeps the records' values, and gives types to the ids that graph.stet works with.
+// This module keeps the records' values, and gives types to the ids that register.stet works
+// with.
 
 pub module
 
 import ./deletion
 import ./failures
-import ./graph { Graph, Pointer }
+import ./register { Register, Pointer }
 import ./ids
 import ./originals { Originals, Step }
 import ./relation { Relation }
@@ -91,7 +92,7 @@ pub trait Holds<T: Owned>: Owned {
 // Owns a set of tables, and the links between them. A call that fails changes nothing.
 pub type Catalog<Tables: Owned> {
   internal readonly tables: Tables,
-  internal readonly graph: Graph,
+  internal readonly register: Register,
   // For each table, a function that removes a value from it. A plan doesn't know its records'
   // types.
   internal readonly removers: List<fn(edit Tables, RecordId)> = [],
@@ -99,7 +100,9 @@ pub type Catalog<Tables: Owned> {
   internal readonly followers: List<fn(edit Tables, Step)> = [],
 }
 
-pub fn Catalog.new(take tables: Tables) -> Catalog<Tables> { Catalog { tables, graph: Graph() } }
+pub fn Catalog.new(take tables: Tables) -> Catalog<Tables> {
+  Catalog { tables, register: Register() }
+}
 
 // Declares a link, which starts out clear in every record. From and To may be the same type. The
 // name is used in messages.
@@ -108,11 +111,11 @@ pub fn Catalog.add_link<Tables: Holds<From> + Holds<To>, From: Owned, To: Owned>
   name: Str,
   on_delete: OnDelete,
 ) -> Link<From, To> uses Random {
-  claim @declares(result) and @graph.links[result.id.number].on_delete == on_delete
+  claim @declares(result) and @register.links[result.id.number].on_delete == on_delete
 
   from_table = @enroll<From>()
   to_table = @enroll<To>()
-  Link { id: @graph.add_link(name, from_table, to_table, on_delete) }
+  Link { id: @register.add_link(name, from_table, to_table, on_delete) }
 }
 
 // From now on, every record of type From has to have this link. Fails if one already lacks it, or
@@ -120,7 +123,7 @@ pub fn Catalog.add_link<Tables: Holds<From> + Holds<To>, From: Owned, To: Owned>
 pub fn Catalog.require_link<Tables: Owned, From, To>(edit self, link: Link<From, To>)
     fails LinkError uses Random {
   @check_link(link.id)
-  @graph.require_link(link.id)
+  @register.require_link(link.id)
 }
 
 // Adds a record to the table of its type, and returns an id that no other record has had. Its links
@@ -131,7 +134,7 @@ pub fn Catalog.insert<Tables: Holds<T>, T: Owned>(
   links: [LinkTo<T>] = [],
 ) -> Id<T> fails Missing | LinkError uses Random {
   for link in links { @check_link(link.pointer.link) }
-  record = @graph.insert(@enroll<T>(), links.map(link => link.pointer))
+  record = @register.insert(@enroll<T>(), links.map(link => link.pointer))
 
   // A closure can't move what it captures, but it can empty an optional.
   var unstored: T? = value
@@ -150,7 +153,7 @@ pub fn Catalog.update<Tables: Holds<T>, T: Owned>(
   id: Id<T>,
   change: pure fn(edit T) uses nothing,
 ) fails Missing uses Random {
-  @graph.touch(id.record, @enroll<T>())
+  @register.touch(id.record, @enroll<T>())
   edit_checked<Tables, T>(edit @tables, (edit table) => {
     table.keep_original(id.record)
     change(edit table.values.at(id.record))
@@ -165,7 +168,7 @@ pub fn Catalog.set_link<Tables: Owned, From, To>(
   target: Id<To>,
 ) fails Missing uses Random {
   @check_link(link.id)
-  @graph.set_link(link.id, referrer.record, target.record)
+  @register.set_link(link.id, referrer.record, target.record)
 }
 
 pub fn Catalog.clear_link<Tables: Owned, From, To>(
@@ -174,7 +177,7 @@ pub fn Catalog.clear_link<Tables: Owned, From, To>(
   referrer: Id<From>,
 ) fails Missing | LinkError uses Random {
   @check_link(link.id)
-  @graph.clear_link(link.id, referrer.record)
+  @register.clear_link(link.id, referrer.record)
 }
 
 // Works out all that deleting a record would do, and changes nothing.
@@ -186,7 +189,7 @@ pub fn Catalog.plan_delete<Tables: Holds<T>, T: Owned>(self, id: Id<T>) -> Plan
 
 // Plans one deletion of several records, from any tables. They can't block each other.
 pub fn Catalog.plan_delete_all(self, records: [RecordId]) -> Plan fails Missing | Blocked {
-  deletion.plan(@graph, records)
+  deletion.plan(@register, records)
 }
 
 // Plans a deletion that no link can block. A survivor's blocking link is cleared instead, and the
@@ -199,13 +202,13 @@ pub fn Catalog.plan_forced_delete<Tables: Holds<T>, T: Owned>(self, id: Id<T>) -
 
 // The same for several records, from any tables.
 pub fn Catalog.plan_forced_delete_all(self, records: [RecordId]) -> Plan fails Missing {
-  deletion.plan_forced(@graph, records)
+  deletion.plan_forced(@register, records)
 }
 
 // Does all that the plan lists, or fails if the catalog has been edited since the plan was made.
 // A forced plan can clear a required link only inside a transaction, and is Blocked outside one.
 pub fn Catalog.apply(edit self, plan: Plan) fails Stale | Blocked uses Random {
-  deletion.apply(edit @graph, plan)
+  deletion.apply(edit @register, plan)
   remove_values(edit @tables, @removers, plan.deleted)
 }
 
@@ -225,7 +228,7 @@ pub fn Catalog.transaction<Tables: Owned, R: Owned, E>(
   block: fn(edit Catalog<Tables>) -> R fails E | Incomplete,
 ) -> R fails E | Incomplete uses Random {
   @begin()
-  began = @graph.journal.innermost()
+  began = @register.journal.innermost()
   outcome = block(edit self) catch problem {
     @check_inside(began)
     @roll_back()
@@ -242,7 +245,7 @@ pub fn Catalog.transaction<Tables: Owned, R: Owned, E>(
 }
 
 // True inside a transaction's block, and for ever in a copy that was made there.
-pub fn Catalog.is_in_transaction(self) -> Bool { @graph.journal.is_open() }
+pub fn Catalog.is_in_transaction(self) -> Bool { @register.journal.is_open() }
 
 pub fn Catalog.get<Tables: Holds<T>, T: Owned>(self, id: Id<T>) -> read T? {
   @table<T>().values.get(id.record)
@@ -272,7 +275,7 @@ pub fn Catalog.target<Tables: Owned, From, To>(
   link: Link<From, To>,
   referrer: Id<From>,
 ) -> Id<To>? {
-  claim if result is some(target) { @graph.records.has(target.record) }
+  claim if result is some(target) { @register.records.has(target.record) }
 
   Id<To> { record: try @relation(link.id).targets.get(referrer.record) }
 }
@@ -293,50 +296,50 @@ internal spec fn Catalog.declares<Tables: Holds<From> + Holds<To>, From: Owned, 
   self,
   link: Link<From, To>,
 ) -> Bool {
-  @graph.has_link(link.id)
-    and @table<From>().number == @graph.links[link.id.number].from_table
-    and @table<To>().number == @graph.links[link.id.number].to_table
+  @register.has_link(link.id)
+    and @table<From>().number == @register.links[link.id.number].from_table
+    and @table<To>().number == @register.links[link.id.number].to_table
 }
 
 fn Catalog.begin(edit self) {
-  @graph.begin()
+  @register.begin()
   follow_all(edit @tables, @followers, :begin)
 }
 
 fn Catalog.commit(edit self) {
-  @graph.commit()
+  @register.commit()
   follow_all(edit @tables, @followers, :commit)
 }
 
 fn Catalog.roll_back(edit self) {
-  @graph.roll_back()
+  @register.roll_back()
   follow_all(edit @tables, @followers, :roll_back)
 }
 
 // A catalog from anywhere else lacks this transaction's journal, so it can be neither checked nor
 // rolled back.
 fn Catalog.check_inside(self, began: (Size, Revision?)) {
-  if @graph.journal.innermost() != began {
+  if @register.journal.innermost() != began {
     panic("the catalog was replaced by one from outside its transaction")
   }
 }
 
 // The register can't name a table that has never been used, and planning mustn't give it a number.
 fn Catalog.check_exists<Tables: Holds<T>, T: Owned>(self, id: Id<T>) fails Missing {
-  if not @graph.records.has(id.record) {
+  if not @register.records.has(id.record) {
     fail Missing(id.record, id.record.label(@table<T>().name))
   }
 }
 
 fn Catalog.check_link(self, link: LinkId) {
-  if not @graph.has_link(link) {
+  if not @register.has_link(link) {
     panic("the link was declared in another catalog, or was undone")
   }
 }
 
 fn Catalog.relation(self, link: LinkId) -> read Relation {
   @check_link(link)
-  @graph.links[link.number]
+  @register.links[link.number]
 }
 
 fn Catalog.table<Tables: Holds<T>, T: Owned>(self) -> read Table<T> { @tables.table() }
@@ -344,10 +347,10 @@ fn Catalog.table<Tables: Holds<T>, T: Owned>(self) -> read Table<T> { @tables.ta
 // Returns the number of T's table, and first gives it one if it has none.
 fn Catalog.enroll<Tables: Holds<T>, T: Owned>(edit self) -> Size {
   if @table<T>().number is some(number) { return number }
-  number = @graph.add_table(@tables.table().name)
+  number = @register.add_table(@tables.table().name)
   edit_checked<Tables, T>(edit @tables, (edit table) => {
     table.number = number
-    table.originals.begin_all(@graph.journal.savepoints.size)
+    table.originals.begin_all(@register.journal.savepoints.size)
   })
 
   @removers.push(remover_of<Tables, T>())

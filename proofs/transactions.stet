@@ -31,9 +31,9 @@ spec fn has_stepped(catalog: Catalog<Project>, before: Catalog<Project>, step: S
   have_followed(catalog.tables, before.tables, step, before.followers.size)
     and identical(catalog.removers, before.removers)
     and identical(catalog.followers, before.followers)
-    and catalog.graph.table_count() == before.graph.table_count()
-    and catalog.graph.journal.savepoints.size
-      == before.graph.journal.savepoints.size + if step == :begin { 1 } else { -1 }
+    and catalog.register.table_count() == before.register.table_count()
+    and catalog.register.journal.savepoints.size
+      == before.register.journal.savepoints.size + if step == :begin { 1 } else { -1 }
 }
 
 // Whether a transaction began at `start`, and its block took the catalog from `began` to `ended`.
@@ -43,13 +43,13 @@ spec fn has_run(start: Catalog<Project>, began: Catalog<Project>, ended: Catalog
     and is_in_step(ended)
     and keeps_numbers(ended.tables, began.tables)
     and keeps_originals(ended, began)
-    and ended.graph.journal.savepoints.size == began.graph.journal.savepoints.size
+    and ended.register.journal.savepoints.size == began.register.journal.savepoints.size
 }
 
 proof fn beginning_stays_in_step(start: Catalog<Project>, began: Catalog<Project>) {
   claim if is_in_step(start)
       and has_stepped(began, start, :begin)
-      and identical(began.graph.records, start.graph.records) {
+      and identical(began.register.records, start.register.records) {
     is_in_step(began)
   }
 }
@@ -62,7 +62,7 @@ proof fn rollback_restores_values(
 ) {
   claim if has_run(start, began, ended)
       and has_stepped(after, ended, :roll_back)
-      and is_restored(after.graph, start.graph) {
+      and is_restored(after.register, start.register) {
     has_same_values(after, start)
       and is_in_step(after)
       and keeps_numbers(after.tables, start.tables)
@@ -78,7 +78,7 @@ proof fn commit_keeps_values(
 ) {
   claim if has_run(start, began, ended)
       and has_stepped(after, ended, :commit)
-      and identical(after.graph.records, ended.graph.records) {
+      and identical(after.register.records, ended.register.records) {
     has_same_values(after, ended)
       and is_in_step(after)
       and keeps_numbers(after.tables, start.tables)

@@ -1,5 +1,5 @@
-// The part of a catalog that knows nothing of its user's types: which records exist, and how they
-// are linked.
+// A catalog's register says which records exist, and how they are linked. It knows nothing of the
+// user's types or values.
 
 import ./failures { Incomplete, LinkError, Missing }
 import ./ids { Gap, LinkId, Names, RecordId, Reference }
@@ -8,7 +8,7 @@ import ./relation { Cut, OnDelete, Relation }
 import ./revision { Revision }
 import ./shrinking { ShrinkingSet }
 
-internal type Graph {
+internal type Register {
   internal readonly records: ShrinkingSet<RecordId> = ShrinkingSet.new(),
   internal readonly links: List<Relation> = [],
   // For each table, the last number that it gave to a record.
@@ -108,19 +108,19 @@ internal type Graph {
 // One link of a record that's about to be inserted.
 internal data Pointer { link: LinkId, target: RecordId }
 
-internal fn Graph.new() -> Graph { Graph {} }
+internal fn Register.new() -> Register { Register {} }
 
 // Returns the new table's number.
-internal fn Graph.add_table(edit self, name: Str) -> Size {
+internal fn Register.add_table(edit self, name: Str) -> Size {
   claim result == old @last_numbers.size and @last_numbers == old @last_numbers + [0]
-  claim identical(self, Graph { ..old self, names: @names, last_numbers: @last_numbers })
+  claim identical(self, Register { ..old self, names: @names, last_numbers: @last_numbers })
 
   @names.edit_value((edit names) => names.tables.push(name))
   @last_numbers.push(0)
   @last_numbers.size - 1
 }
 
-internal fn Graph.add_link(
+internal fn Register.add_link(
   edit self,
   name: Str,
   from_table: Size,
@@ -142,14 +142,14 @@ internal fn Graph.add_link(
 }
 
 // Whether the link was declared here, and not in another catalog or by an edit that was undone.
-internal fn Graph.has_link(self, link: LinkId) -> Bool {
+internal fn Register.has_link(self, link: LinkId) -> Bool {
   link.number < @links.size and @links[link.number].id == link
 }
 
-internal fn Graph.is_required(self, link: LinkId) -> Bool { @links[link.number].is_required }
+internal fn Register.is_required(self, link: LinkId) -> Bool { @links[link.number].is_required }
 
 // Fails unless the record exists, and is in that table.
-internal fn Graph.check_exists(self, record: RecordId, table: Size) fails Missing {
+internal fn Register.check_exists(self, record: RecordId, table: Size) fails Missing {
   claim succeeds == @has_in(record, table)
 
   if record.table != table or not @records.has(record) {
@@ -159,7 +159,7 @@ internal fn Graph.check_exists(self, record: RecordId, table: Size) fails Missin
 
 // Makes sure that every record in the link's table has a target, now and from now on. In a
 // transaction, that's left to the commit.
-internal fn Graph.require_link(edit self, link: LinkId) fails LinkError {
+internal fn Register.require_link(edit self, link: LinkId) fails LinkError {
   require @has_link(link)
   spec before = (old @links)[link.number]
 
@@ -199,7 +199,7 @@ internal fn Graph.require_link(edit self, link: LinkId) fails LinkError {
   @revision = Revision.next(edit @last_count)
 }
 
-internal fn Graph.insert(edit self, table: Size, pointers: [Pointer]) -> RecordId
+internal fn Register.insert(edit self, table: Size, pointers: [Pointer]) -> RecordId
     fails Missing | LinkError {
   require table < @last_numbers.size
   require pointers.all(pointer => @starts_at(pointer.link, table))
@@ -263,12 +263,12 @@ internal fn Graph.insert(edit self, table: Size, pointers: [Pointer]) -> RecordI
   record
 }
 
-fn Graph.starts_at(self, link: LinkId, table: Size) -> Bool {
+fn Register.starts_at(self, link: LinkId, table: Size) -> Bool {
   @has_link(link) and @links[link.number].from_table == table
 }
 
 // Fails unless a new record in the table could have exactly these links.
-fn Graph.check_pointers(self, table: Size, pointers: [Pointer]) fails Missing | LinkError {
+fn Register.check_pointers(self, table: Size, pointers: [Pointer]) fails Missing | LinkError {
   claim succeeds == @allows(table, pointers)
 
   for index, pointer in pointers {
@@ -287,7 +287,7 @@ fn Graph.check_pointers(self, table: Size, pointers: [Pointer]) fails Missing | 
   }
 }
 
-internal fn Graph.set_link(edit self, link: LinkId, referrer: RecordId, target: RecordId)
+internal fn Register.set_link(edit self, link: LinkId, referrer: RecordId, target: RecordId)
     fails Missing {
   require @has_link(link)
   claim succeeds
@@ -313,7 +313,7 @@ internal fn Graph.set_link(edit self, link: LinkId, referrer: RecordId, target: 
   @revision = Revision.next(edit @last_count)
 }
 
-internal fn Graph.clear_link(edit self, link: LinkId, referrer: RecordId)
+internal fn Register.clear_link(edit self, link: LinkId, referrer: RecordId)
     fails Missing | LinkError {
   require @has_link(link)
   claim succeeds
@@ -343,7 +343,7 @@ internal fn Graph.clear_link(edit self, link: LinkId, referrer: RecordId)
 }
 
 // Records that a record's value is being changed.
-internal fn Graph.touch(edit self, record: RecordId, table: Size) fails Missing {
+internal fn Register.touch(edit self, record: RecordId, table: Size) fails Missing {
   claim succeeds == @has_in(record, table)
   claim identical(@links, old @links)
 
@@ -353,7 +353,7 @@ internal fn Graph.touch(edit self, record: RecordId, table: Size) fails Missing 
 
 // Removes the records, and every reference from or to them. `forced` has those that survivors lose
 // against their link's rule. Any that are required are left for the commit to check.
-internal fn Graph.remove(edit self, take doomed: List<RecordId>, forced: [Reference]) {
+internal fn Register.remove(edit self, take doomed: List<RecordId>, forced: [Reference]) {
   proved require @can_clear(forced)
   proved require every record in doomed { @records.has(record) }
   proved require every it: Reference {
@@ -436,7 +436,7 @@ internal fn Graph.remove(edit self, take doomed: List<RecordId>, forced: [Refere
 }
 
 // Opens a transaction, inside any that are open already.
-internal fn Graph.begin(edit self) {
+internal fn Register.begin(edit self) {
   claim @is_unedited(old self)
   claim (old @journal).is_outside(@journal)
   claim identical(@journal.began().state, @state()), @journal.began().revision == @revision
@@ -445,7 +445,7 @@ internal fn Graph.begin(edit self) {
 }
 
 // Ends the innermost transaction. If this fails, that's still open.
-internal fn Graph.commit(edit self) fails Incomplete {
+internal fn Register.commit(edit self) fails Incomplete {
   require @journal.is_open()
   claim @is_unedited(old self)
   claim if succeeds { @journal.is_outside(old @journal) } else { identical(self, old self) }
@@ -463,7 +463,7 @@ internal fn Graph.commit(edit self) fails Incomplete {
   @journal.commit()
 }
 
-fn Graph.has_gap(self, gap: Gap) -> Bool {
+fn Register.has_gap(self, gap: Gap) -> Bool {
   claim result == @state().has_gap(gap)
 
   if not @has_link(gap.link) or not @records.has(gap.record) { return false }
@@ -474,7 +474,7 @@ fn Graph.has_gap(self, gap: Gap) -> Bool {
 }
 
 // Undoes the innermost transaction. The tables keep their numbers, and their last records' too.
-internal fn Graph.roll_back(edit self) {
+internal fn Register.roll_back(edit self) {
   require @journal.is_open()
   spec began = (old @journal).began()
 
@@ -491,7 +491,7 @@ internal fn Graph.roll_back(edit self) {
 }
 
 // Returns the references to a record, by all the links that have that rule.
-internal fn Graph.references_to(self, target: RecordId, on_delete: OnDelete) -> List<Reference> {
+internal fn Register.references_to(self, target: RecordId, on_delete: OnDelete) -> List<Reference> {
   claim every it: Reference {
     result.has(it) == (it.target == target and @holds_as(it, on_delete))
   }
@@ -508,39 +508,39 @@ internal fn Graph.references_to(self, target: RecordId, on_delete: OnDelete) -> 
 }
 
 // Whether the referrer points at the target by that link.
-internal spec fn Graph.holds(self, reference: Reference) -> Bool {
+internal spec fn Register.holds(self, reference: Reference) -> Bool {
   @has_link(reference.link)
     and @links[reference.link.number].targets.get(reference.referrer) == reference.target
 }
 
-internal spec fn Graph.holds_as(self, reference: Reference, on_delete: OnDelete) -> Bool {
+internal spec fn Register.holds_as(self, reference: Reference, on_delete: OnDelete) -> Bool {
   @holds(reference) and @links[reference.link.number].on_delete == on_delete
 }
 
-internal spec fn Graph.state(self) -> State { State { records: @records, links: @links } }
+internal spec fn Register.state(self) -> State { State { records: @records, links: @links } }
 
-internal spec fn Graph.table_count(self) -> Int { @last_numbers.size }
+internal spec fn Register.table_count(self) -> Int { @last_numbers.size }
 
-internal spec fn Graph.is_unedited(self, before: Graph) -> Bool {
+internal spec fn Register.is_unedited(self, before: Register) -> Bool {
   @revision == before.revision
     and identical(@records, before.records)
     and identical(@links, before.links)
 }
 
 // Whether that revision is past, and no open transaction began at it.
-internal spec fn Graph.has_left(self, count: Int) -> Bool {
+internal spec fn Register.has_left(self, count: Int) -> Bool {
   count <= @last_count
     and count != @revision.count
     and every savepoint in @journal.savepoints { savepoint.revision.count != count }
 }
 
-spec fn Graph.has_in(self, record: RecordId, table: Size) -> Bool {
+spec fn Register.has_in(self, record: RecordId, table: Size) -> Bool {
   record.table == table and @records.has(record)
 }
 
 // Whether a new record may have these links. Each target has to exist, no link may be given twice,
 // and outside a transaction no required one may be left out.
-internal spec fn Graph.allows(self, table: Size, pointers: [Pointer]) -> Bool {
+internal spec fn Register.allows(self, table: Size, pointers: [Pointer]) -> Bool {
   (every it in pointers {
     it.link.number < @links.size and @has_in(it.target, @links[it.link.number].to_table)
   })
@@ -555,13 +555,13 @@ internal spec fn Graph.allows(self, table: Size, pointers: [Pointer]) -> Bool {
 }
 
 // Whether records may lose these references. Outside a transaction, none of them may be required.
-internal spec fn Graph.can_clear(self, references: [Reference]) -> Bool {
+internal spec fn Register.can_clear(self, references: [Reference]) -> Bool {
   @journal.is_open() or every it in references {
     it.link.number < @links.size and not @links[it.link.number].is_required
   }
 }
 
-spec fn Graph.has_deleted(self, record: RecordId) -> Bool {
+spec fn Register.has_deleted(self, record: RecordId) -> Bool {
   was_issued(@last_numbers, record) and not @records.has(record)
 }
 
@@ -569,7 +569,7 @@ spec fn was_issued(last_numbers: [Int], record: RecordId) -> Bool {
   record.table < last_numbers.size and record.number <= last_numbers[record.table]
 }
 
-// What a graph claims of its records and links, apart from their gaps.
+// What a register claims of its records and links, apart from their gaps.
 spec fn is_sound(state: State, last_numbers: [Int]) -> Bool {
   (every record in state.records.members { was_issued(last_numbers, record) })
     and every number, relation in state.links {
