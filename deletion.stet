@@ -115,18 +115,20 @@ internal fn plan(register: Register, roots: [RecordId]) -> Plan fails Missing | 
   claim if succeeds { identical(result.names, register.names) }
   claim if succeeds { result.blocking.is_empty() }
   claim if succeeds {
-    every it: Reference { not (register.holds_as(it, :block) and reached.breaks(it)) }
+    every it: Reference {
+      not (register.has_reference_as(it, :block) and reached.breaks(it))
+    }
   }
 
   claim if succeeds {
     every it: Reference {
-      result.cleared.has(it) == (register.holds_as(it, :clear) and reached.breaks(it))
+      result.cleared.has(it) == (register.has_reference_as(it, :clear) and reached.breaks(it))
     }
   }
 
   claim if fails Blocked(refusal) {
     is_path(register, roots, refusal.chain)
-      and register.holds_as(refusal.chain[refusal.chain.size - 1], :block)
+      and register.has_reference_as(refusal.chain[refusal.chain.size - 1], :block)
       and reached.breaks(refusal.chain[refusal.chain.size - 1])
   }
 
@@ -166,13 +168,13 @@ internal fn plan_forced(register: Register, roots: [RecordId]) -> Plan fails Mis
   claim if succeeds { identical(result.names, register.names) }
   claim if succeeds {
     every it: Reference {
-      result.cleared.has(it) == (register.holds_as(it, :clear) and reached.breaks(it))
+      result.cleared.has(it) == (register.has_reference_as(it, :clear) and reached.breaks(it))
     }
   }
 
   claim if succeeds {
     every it: Reference {
-      result.blocking.has(it) == (register.holds_as(it, :block) and reached.breaks(it))
+      result.blocking.has(it) == (register.has_reference_as(it, :block) and reached.breaks(it))
     }
   }
 
@@ -180,7 +182,9 @@ internal fn plan_forced(register: Register, roots: [RecordId]) -> Plan fails Mis
   claim if succeeds {
     every it: Reference {
       (result.cleared.has(it) or result.blocking.has(it))
-        == (register.holds(it) and result.deletes(it.target) and not result.deletes(it.referrer))
+        == (register.has_reference(it)
+          and result.deletes(it.target)
+          and not result.deletes(it.referrer))
     }
   }
 
@@ -199,7 +203,7 @@ internal fn apply(edit register: Register, previewed: Plan) fails Stale | Blocke
   claim succeeds or (fails Stale) or (fails Blocked)
   claim if fails Blocked(refusal) {
     is_path(register, previewed.roots, refusal.chain)
-      and register.holds_as(refusal.chain[refusal.chain.size - 1], :block)
+      and register.has_reference_as(refusal.chain[refusal.chain.size - 1], :block)
       and previewed.deletes(refusal.chain[refusal.chain.size - 1].target)
       and not previewed.deletes(refusal.blocker())
   }
@@ -236,8 +240,8 @@ internal fn apply(edit register: Register, previewed: Plan) fails Stale | Blocke
 
   claim if succeeds {
     every it: Reference {
-      register.holds(it)
-        == ((old register).holds(it)
+      register.has_reference(it)
+        == ((old register).has_reference(it)
           and not previewed.deletes(it.referrer)
           and not previewed.cleared.has(it)
           and not previewed.blocking.has(it))
@@ -246,10 +250,10 @@ internal fn apply(edit register: Register, previewed: Plan) fails Stale | Blocke
 
   // A survivor never loses a link that wasn't declared to be cleared, unless it was forced.
   claim every it: Reference {
-    if (old register).holds(it) and register.records.has(it.referrer) {
-      register.holds(it)
-        or (old register).holds_as(it, :clear)
-        or ((old register).holds_as(it, :block) and previewed.blocking.has(it))
+    if (old register).has_reference(it) and register.records.has(it.referrer) {
+      register.has_reference(it)
+        or (old register).has_reference_as(it, :clear)
+        or ((old register).has_reference_as(it, :block) and previewed.blocking.has(it))
     }
   }
 
@@ -279,7 +283,10 @@ internal fn apply(edit register: Register, previewed: Plan) fails Stale | Blocke
 // Searches breadth first, with the list of deletions as its queue.
 fn follow_cascades(register: Register, roots: [RecordId]) -> Doomed {
   claim every root in roots { not result.spares(root) }
-  claim every it: Reference { not (register.holds_as(it, :cascade) and result.breaks(it)) }
+  claim every it: Reference {
+    not (register.has_reference_as(it, :cascade) and result.breaks(it))
+  }
+
   claim result.is_justified(register, roots)
   claim terminates
 
@@ -296,7 +303,7 @@ fn follow_cascades(register: Register, roots: [RecordId]) -> Doomed {
     invariant every root in roots { not doomed.spares(root) }
     invariant doomed.is_justified(register, roots)
     invariant every it: Reference {
-      if register.holds_as(it, :cascade) and doomed.breaks(it) {
+      if register.has_reference_as(it, :cascade) and doomed.breaks(it) {
         doomed.positions[it.target] >= next
       }
     }
@@ -310,7 +317,7 @@ fn follow_cascades(register: Register, roots: [RecordId]) -> Doomed {
       invariant every root in roots { not doomed.spares(root) }
       invariant doomed.is_justified(register, roots)
       invariant every it: Reference {
-        if register.holds_as(it, :cascade) and doomed.breaks(it) {
+        if register.has_reference_as(it, :cascade) and doomed.breaks(it) {
           doomed.positions[it.target] >= next
         }
       }
@@ -360,14 +367,16 @@ fn Doomed.add(edit self, deletion: Deletion) {
 // nearest to a root come first.
 fn Doomed.broken_references(self, register: Register, on_delete: OnDelete) -> List<Reference> {
   claim every it: Reference {
-    result.has(it) == (register.holds_as(it, on_delete) and @breaks(it))
+    result.has(it) == (register.has_reference_as(it, on_delete) and @breaks(it))
   }
 
   var broken = List<Reference>()
   for done, deletion in @deletions {
     invariant every it: Reference {
       broken.has(it)
-        == (register.holds_as(it, on_delete) and @breaks(it) and @positions[it.target] < done)
+        == (register.has_reference_as(it, on_delete)
+          and @breaks(it)
+          and @positions[it.target] < done)
     }
 
     references = register.references_to(deletion.record, on_delete)
@@ -420,7 +429,7 @@ spec fn Doomed.is_cause(self, reference: Reference) -> Bool {
 spec fn Doomed.is_justified(self, register: Register, roots: [RecordId]) -> Bool {
   every deletion in @deletions {
     match deletion.cause {
-      some(cause) => register.holds_as(cause, :cascade)
+      some(cause) => register.has_reference_as(cause, :cascade)
       none => roots.has(deletion.record)
     }
   }
@@ -429,6 +438,7 @@ spec fn Doomed.is_justified(self, register: Register, roots: [RecordId]) -> Bool
 // Whether the chain starts at a root, and cascades from there to the target of its last reference.
 spec fn is_path(register: Register, roots: [RecordId], chain: [Reference]) -> Bool {
   chain.size > 0 and roots.has(chain[0].target) and every at in 1..chain.size {
-    register.holds_as(chain[at - 1], :cascade) and chain[at].target == chain[at - 1].referrer
+    register.has_reference_as(chain[at - 1], :cascade)
+      and chain[at].target == chain[at - 1].referrer
   }
 }

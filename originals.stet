@@ -67,7 +67,7 @@ fn merge<T: Owned>(edit outer: Map<RecordId, T?>, take inner: Map<RecordId, T?>)
 fn restore<T: Owned>(edit values: ShrinkingMap<RecordId, T>, take level: Map<RecordId, T?>) {
   claim every record: RecordId {
     if level.has(record) {
-      holds(values, record, level[record])
+      has_value(values, record, level[record])
     } else {
       identical(values.get(record), (old values).get(record))
     }
@@ -114,7 +114,7 @@ internal spec fn Originals.has_followed(
       and (every at in 0..depth - 1 { identical(@levels[at], before.levels[at]) })
       and every record: RecordId {
         if before.levels[depth - 1].has(record) {
-          holds(values, record, before.levels[depth - 1][record])
+          has_value(values, record, before.levels[depth - 1][record])
         } else {
           identical(values.get(record), old_values.get(record))
         }
@@ -123,7 +123,7 @@ internal spec fn Originals.has_followed(
 }
 
 // Whether the record has that value, or is absent if that's none.
-internal spec fn holds<T: Owned>(
+internal spec fn has_value<T: Owned>(
   values: ShrinkingMap<RecordId, T>,
   record: RecordId,
   value: T?,
@@ -149,7 +149,7 @@ internal spec fn Originals.restores_like(
       } else if level < depth - 1 {
         not @keeps(level, record)
       } else if @keeps(level, record) {
-        holds(old_values, record, @levels[level][record])
+        has_value(old_values, record, @levels[level][record])
       } else {
         identical(values.get(record), old_values.get(record))
       }

@@ -248,7 +248,7 @@ pub fn force_then_apply(edit catalog: Catalog<Project>, records: [RecordId]) {
   claim every record in before.records.members {
     catalog.register.records.has(record) or records.has(record) or any it: Reference {
       it.referrer == record
-        and before.holds_as(it, :cascade)
+        and before.has_reference_as(it, :cascade)
         and not catalog.register.records.has(it.target)
     }
   }
@@ -259,8 +259,9 @@ pub fn force_then_apply(edit catalog: Catalog<Project>, records: [RecordId]) {
 // An ordinary plan never costs a survivor a blocking link, whatever catalog it's applied to.
 pub fn apply_unforced(edit catalog: Catalog<Project>, source: Catalog<Project>, id: Id<Task>) {
   claim every it: Reference {
-    if (old catalog.register).holds_as(it, :block) and catalog.register.records.has(it.referrer) {
-      catalog.register.holds(it)
+    if (old catalog.register).has_reference_as(it, :block)
+        and catalog.register.records.has(it.referrer) {
+      catalog.register.has_reference(it)
     }
   }
 
@@ -310,7 +311,7 @@ pub fn follow_after_any_edits(earlier: [Edit], later: [Edit], task: Id<Task>) ->
   catalog.has(person) and catalog.get(person) is not none
 }
 
-// So the register's claims, which are about `holds`, say what a user finds by `target`.
+// So the register's claims, which are about references, say what a user finds by `target`.
 pub proof fn target_reads_register(
   catalog: Catalog<Project>,
   link: Link<Task, Person>,
@@ -318,7 +319,7 @@ pub proof fn target_reads_register(
   person: Id<Person>,
 ) {
   require catalog.declares(link)
-  claim (catalog.target(link, task) == person) == catalog.register.holds(Reference {
+  claim (catalog.target(link, task) == person) == catalog.register.has_reference(Reference {
     referrer: task.record,
     link: link.id,
     target: person.record,
@@ -334,7 +335,7 @@ pub fn insert_task(edit catalog: Catalog<Project>, task: Task, links: [LinkTo<Ta
   claim if succeeds { catalog.get(result) == task }
   claim if succeeds {
     every it: Pointer {
-      pointers.has(it) == catalog.register.holds(Reference {
+      pointers.has(it) == catalog.register.has_reference(Reference {
         referrer: result.record,
         link: it.link,
         target: it.target,

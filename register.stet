@@ -131,7 +131,7 @@ internal fn Register.add_link(
   claim @has_link(result), result.stamp == @revision.stamp
   claim @links[result.number].from_table == from_table, @links[result.number].to_table == to_table
   claim @links[result.number].on_delete == on_delete, not @links[result.number].is_required
-  claim every it: Reference { @holds(it) == (old self).holds(it) }
+  claim every it: Reference { @has_reference(it) == (old self).has_reference(it) }
 
   @revision = Revision.next(edit @last_count)
   link = LinkId(@links.size, @revision.stamp)
@@ -175,7 +175,7 @@ internal fn Register.require_link(edit self, link: LinkId) fails LinkError {
     }
   }
 
-  claim every it: Reference { @holds(it) == (old self).holds(it) }
+  claim every it: Reference { @has_reference(it) == (old self).has_reference(it) }
 
   relation = @links[link.number]
   if relation.on_delete == :clear { fail LinkError.cleared_on_delete(@names.link(link)) }
@@ -218,13 +218,16 @@ internal fn Register.insert(edit self, table: Size, pointers: [Pointer]) -> Reco
   }
 
   claim if succeeds {
-    every it: Reference { it.referrer == result or @holds(it) == (old self).holds(it) }
+    every it: Reference {
+      it.referrer == result or @has_reference(it) == (old self).has_reference(it)
+    }
   }
 
   // The new record has just the links that it was given.
   claim if succeeds {
     every it: Pointer {
-      @holds(Reference { referrer: result, link: it.link, target: it.target }) == pointers.has(it)
+      @has_reference(Reference { referrer: result, link: it.link, target: it.target })
+        == pointers.has(it)
     }
   }
 
@@ -295,11 +298,11 @@ internal fn Register.set_link(edit self, link: LinkId, referrer: RecordId, targe
       and @has_in(target, @links[link.number].to_table))
   claim if succeeds {
     every it: Reference {
-      @holds(it)
+      @has_reference(it)
         == if it.link == link and it.referrer == referrer {
           it.target == target
         } else {
-          (old self).holds(it)
+          (old self).has_reference(it)
         }
     }
   }
@@ -321,7 +324,8 @@ internal fn Register.clear_link(edit self, link: LinkId, referrer: RecordId)
       and (@journal.is_open() or not @links[link.number].is_required))
   claim if succeeds {
     every it: Reference {
-      @holds(it) == ((old self).holds(it) and not (it.link == link and it.referrer == referrer))
+      @has_reference(it)
+        == ((old self).has_reference(it) and not (it.link == link and it.referrer == referrer))
     }
   }
 
@@ -357,8 +361,8 @@ internal fn Register.remove(edit self, take doomed: List<RecordId>, forced: [Ref
   proved require @can_clear(forced)
   proved require every record in doomed { @records.has(record) }
   proved require every it: Reference {
-    if @holds(it) and doomed.has(it.target) {
-      doomed.has(it.referrer) or @holds_as(it, :clear) or forced.has(it)
+    if @has_reference(it) and doomed.has(it.target) {
+      doomed.has(it.referrer) or @has_reference_as(it, :clear) or forced.has(it)
     }
   }
 
@@ -367,8 +371,10 @@ internal fn Register.remove(edit self, take doomed: List<RecordId>, forced: [Ref
   }
 
   claim every it: Reference {
-    @holds(it)
-      == ((old self).holds(it) and not doomed.has(it.referrer) and not doomed.has(it.target))
+    @has_reference(it)
+      == ((old self).has_reference(it)
+        and not doomed.has(it.referrer)
+        and not doomed.has(it.target))
   }
 
   claim @revision.count > old @revision.count
@@ -393,7 +399,7 @@ internal fn Register.remove(edit self, take doomed: List<RecordId>, forced: [Ref
 
   prove every relation in @links {
     every referrer, target in relation.targets.entries {
-      @holds(Reference { referrer, link: relation.id, target })
+      @has_reference(Reference { referrer, link: relation.id, target })
     }
   }
 
@@ -493,7 +499,7 @@ internal fn Register.roll_back(edit self) {
 // Returns the references to a record, by all the links that have that rule.
 internal fn Register.references_to(self, target: RecordId, on_delete: OnDelete) -> List<Reference> {
   claim every it: Reference {
-    result.has(it) == (it.target == target and @holds_as(it, on_delete))
+    result.has(it) == (it.target == target and @has_reference_as(it, on_delete))
   }
 
   var references = List<Reference>()
@@ -508,13 +514,17 @@ internal fn Register.references_to(self, target: RecordId, on_delete: OnDelete) 
 }
 
 // Whether the referrer points at the target by that link.
-internal spec fn Register.holds(self, reference: Reference) -> Bool {
+internal spec fn Register.has_reference(self, reference: Reference) -> Bool {
   @has_link(reference.link)
     and @links[reference.link.number].targets.get(reference.referrer) == reference.target
 }
 
-internal spec fn Register.holds_as(self, reference: Reference, on_delete: OnDelete) -> Bool {
-  @holds(reference) and @links[reference.link.number].on_delete == on_delete
+internal spec fn Register.has_reference_as(
+  self,
+  reference: Reference,
+  on_delete: OnDelete,
+) -> Bool {
+  @has_reference(reference) and @links[reference.link.number].on_delete == on_delete
 }
 
 internal spec fn Register.state(self) -> State { State { records: @records, links: @links } }
