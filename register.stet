@@ -309,9 +309,7 @@ internal fn Register.set_link(edit self, link: LinkId, referrer: RecordId, targe
 
   @check_exists(referrer, @links[link.number].from_table)
   @check_exists(target, @links[link.number].to_table)
-  var cuts = List<Cut>()
-  if @journal.is_open() { @links[link.number].cut(referrer, edit cuts) }
-  @links[link.number].set(referrer, target)
+  cuts = @links[link.number].relink(referrer, target, @journal.is_open())
   @journal.note(:relinked(link.number, referrer, cuts), @records, @links)
   @revision = Revision.next(edit @last_count)
 }
@@ -335,13 +333,7 @@ internal fn Register.clear_link(edit self, link: LinkId, referrer: RecordId)
     @journal.defer(Gap { record: referrer, link })
   }
 
-  var cuts = List<Cut>()
-  if @journal.is_open() {
-    @links[link.number].cut(referrer, edit cuts)
-  } else {
-    @links[link.number].clear(referrer)
-  }
-
+  cuts = @links[link.number].relink(referrer, none, @journal.is_open())
   @journal.note(:relinked(link.number, referrer, cuts), @records, @links)
   @revision = Revision.next(edit @last_count)
 }
@@ -422,11 +414,7 @@ internal fn Register.remove(edit self, take doomed: List<RecordId>, forced: [Ref
       }
     }
 
-    if @journal.is_open() {
-      @links[number].cut_all(doomed, edit cuts)
-    } else {
-      @links[number].forget_all(doomed)
-    }
+    @links[number].unlink_all(doomed, @journal.is_open(), edit cuts)
   }
 
   for done, record in doomed {

@@ -1,4 +1,9 @@
 // One declared link, with an index of its references in each direction.
+//
+// There are two ways to drop a reference. Clearing it is for good, and cutting it also notes what
+// `mend` needs to put it back. Cutting alone would do, but it takes more lookups and memory for
+// each reference, and can't drop a target's referrers all at once. So only an edit that may be
+// rolled back pays for that. `relink` and `unlink_all` make the choice.
 
 import ./ids { LinkId, RecordId, Reference }
 import ./shrinking { ShrinkingMap, ShrinkingSet }
@@ -54,15 +59,58 @@ internal fn Relation.referrers_of(self, target: RecordId) -> List<RecordId> {
   referrers.members.keys()
 }
 
+// Points the referrer at the target, or clears its link if that's none. If the edit is undoable,
+// this returns the cut of any earlier reference. As a plain call, it would slow each edit by 3%.
+internal inline fn Relation.relink(
+  edit self,
+  referrer: RecordId,
+  target: RecordId?,
+  is_undoable: Bool,
+) -> List<Cut> {
+  claim @is_like(old self), @targets.get(referrer) == target
+  claim every other: RecordId {
+    other == referrer or @targets.get(other) == (old @targets).get(other)
+  }
+
+  claim if is_undoable { @was_cut_into(result, old self, []) }
+
+  var cuts = List<Cut>()
+  if is_undoable { @cut(referrer, edit cuts) } else { @clear(referrer) }
+  if target is some(it) { @add(referrer, it) }
+  cuts
+}
+
+// Drops every reference from or to any of the records. If the edit is undoable, this adds their
+// cuts to the list.
+internal fn Relation.unlink_all(
+  edit self,
+  records: [RecordId],
+  is_undoable: Bool,
+  edit cuts: List<Cut>,
+) {
+  claim @is_without(old self, records)
+  claim if is_undoable { @was_cut_into(cuts, old self, old cuts) }
+
+  for record in records {
+    if is_undoable { @cut_record(record, edit cuts) } else { @clear_record(record) }
+  }
+}
+
 // Points the referrer at the target, in place of any earlier one.
 internal fn Relation.set(edit self, referrer: RecordId, target: RecordId) {
-  require referrer.table == @from_table, target.table == @to_table
   claim @targets.get(referrer) == target
   claim every other: RecordId {
     other == referrer or @targets.get(other) == (old @targets).get(other)
   }
 
   @clear(referrer)
+  @add(referrer, target)
+}
+
+fn Relation.add(edit self, referrer: RecordId, target: RecordId) {
+  require referrer.table == @from_table, target.table == @to_table
+  proved require not @targets.has(referrer)
+
   @targets.set(referrer, target)
   @referrers.get_or_insert(target, ShrinkingSet.new()).add(referrer)
 }
@@ -79,14 +127,8 @@ internal fn Relation.clear(edit self, referrer: RecordId) {
   if others.members.is_empty() { @referrers.swap_remove(target) }
 }
 
-// Drops every reference from or to any of the records.
-internal fn Relation.forget_all(edit self, records: [RecordId]) {
-  claim @is_without(old self, records)
-
-  for record in records { @forget(record) }
-}
-
-fn Relation.forget(edit self, record: RecordId) {
+// Clears every reference from or to the record.
+fn Relation.clear_record(edit self, record: RecordId) {
   claim every referrer: RecordId {
     if referrer == record or (old @targets).get(referrer) == record {
       not @targets.has(referrer)
@@ -102,7 +144,7 @@ fn Relation.forget(edit self, record: RecordId) {
 }
 
 // Does what `clear` does, and adds what's needed to undo that to the list.
-internal fn Relation.cut(edit self, referrer: RecordId, edit cuts: List<Cut>) {
+fn Relation.cut(edit self, referrer: RecordId, edit cuts: List<Cut>) {
   claim @is_like(old self), not @targets.has(referrer)
   claim every other: RecordId {
     other == referrer or @targets.get(other) == (old @targets).get(other)
@@ -116,14 +158,7 @@ internal fn Relation.cut(edit self, referrer: RecordId, edit cuts: List<Cut>) {
   @clear(referrer)
 }
 
-// The same for `forget_all`.
-internal fn Relation.cut_all(edit self, records: [RecordId], edit cuts: List<Cut>) {
-  claim @is_without(old self, records)
-  claim @was_cut_into(cuts, old self, old cuts)
-
-  for record in records { @cut_record(record, edit cuts) }
-}
-
+// The same for `clear_record`.
 fn Relation.cut_record(edit self, record: RecordId, edit cuts: List<Cut>) {
   claim @is_like(old self)
   claim every referrer: RecordId {

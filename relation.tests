@@ -5,7 +5,7 @@ fn Relation.lists(self) -> List<List<RecordId>> {
   List.filled_by(8, number => @referrers_of(record(u8(number))))
 }
 
-test "cutting drops just what forgetting does, and mending restores every list's order" (
+test "cutting drops just what clearing does, and mending restores every list's order" (
   pairs: List<(u8, u8)>,
   numbers: List<u8>,
 ) {
@@ -13,11 +13,10 @@ test "cutting drops just what forgetting does, and mending restores every list's
   for (referrer, target) in pairs { before.set(record(referrer), record(target % 3)) }
   doomed = numbers.map(record)
 
-  var forgetful = copy before, relation = copy before, cuts = List<Cut>()
-  forgetful.forget_all(doomed)
-  relation.cut_all(doomed, edit cuts)
-  expect relation.targets.entries == forgetful.targets.entries
-    and relation.lists() == forgetful.lists()
+  var cleared = copy before, relation = copy before, cuts = List<Cut>()
+  cleared.unlink_all(doomed, false, edit cuts)
+  relation.unlink_all(doomed, true, edit cuts)
+  expect relation.targets.entries == cleared.targets.entries and relation.lists() == cleared.lists()
 
   for cut in reverse cuts { relation.mend(cut) }
   expect relation.targets.entries == before.targets.entries and relation.lists() == before.lists()
