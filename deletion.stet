@@ -66,14 +66,16 @@ Blocked is Shown {
       message.add("it cascades to {@names.reference(cascade)}, then ")
     }
 
-    message.add("it's blocked by {@names.reference(@chain[@chain.size - 1])}")
+    message.add("it's blocked by {@names.reference(@blocking_reference())}")
     if @is_forced { message.add(", and that link is required") }
     message
   }
 }
 
 // The record that would survive.
-pub fn Blocked.blocker(self) -> RecordId { @chain[@chain.size - 1].referrer }
+pub fn Blocked.blocker(self) -> RecordId { @blocking_reference().referrer }
+
+fn Blocked.blocking_reference(self) -> Reference { @chain[@chain.size - 1] }
 
 // The records that a deletion reaches, and where each of them is in that list.
 type Doomed { deletions: List<Deletion> = [], positions: Map<RecordId, Size> = Map() }
@@ -90,46 +92,23 @@ type Doomed { deletions: List<Deletion> = [], positions: Map<RecordId, Size> = M
     }
   }
 
+// Refuses a deletion that a survivor blocks.
 internal fn plan(register: Register, roots: [RecordId]) -> Plan fails Missing | Blocked {
   spec reached = follow_cascades(register, roots)
 
   claim terminates
   claim (fails Missing) == any root in roots { not register.records.has(root) }
-  claim if succeeds { result.deleted == reached.deletions }
-  claim if succeeds {
-    result.cleared == reached.broken_references(register, :clear)
-  }
+  claim if succeeds { result.describes(reached, register, roots) }
 
+  // It's accepted only if nothing blocks it, and refused with a chain to something that does.
   claim if succeeds {
-    every record: RecordId { result.deletes(record) == reached.positions.has(record) }
-  }
-
-  claim if succeeds {
-    every it in result.deleted { register.records.has(it.record) }
-  }
-
-  claim if succeeds {
-    result.roots == roots and result.revision == register.revision
-  }
-
-  claim if succeeds { identical(result.names, register.names) }
-  claim if succeeds { result.blocking.is_empty() }
-  claim if succeeds {
-    every it: Reference {
+    result.blocking.is_empty() and every it: Reference {
       not (register.has_reference_as(it, :block) and reached.breaks(it))
     }
   }
 
-  claim if succeeds {
-    every it: Reference {
-      result.cleared.has(it) == (register.has_reference_as(it, :clear) and reached.breaks(it))
-    }
-  }
-
   claim if fails Blocked(refusal) {
-    is_path(register, roots, refusal.chain)
-      and register.has_reference_as(refusal.chain[refusal.chain.size - 1], :block)
-      and reached.breaks(refusal.chain[refusal.chain.size - 1])
+    is_blocking_chain(refusal.chain, register, roots) and reached.breaks(last_of(refusal.chain))
   }
 
   for root in roots { register.check_exists(root, root.table) }
@@ -148,30 +127,9 @@ internal fn plan_forced(register: Register, roots: [RecordId]) -> Plan fails Mis
 
   claim terminates
   claim fails == any root in roots { not register.records.has(root) }
-  claim if succeeds { result.deleted == reached.deletions }
-  claim if succeeds {
-    result.cleared == reached.broken_references(register, :clear)
-  }
+  claim if succeeds { result.describes(reached, register, roots) }
 
-  claim if succeeds {
-    every record: RecordId { result.deletes(record) == reached.positions.has(record) }
-  }
-
-  claim if succeeds {
-    every it in result.deleted { register.records.has(it.record) }
-  }
-
-  claim if succeeds {
-    result.roots == roots and result.revision == register.revision
-  }
-
-  claim if succeeds { identical(result.names, register.names) }
-  claim if succeeds {
-    every it: Reference {
-      result.cleared.has(it) == (register.has_reference_as(it, :clear) and reached.breaks(it))
-    }
-  }
-
+  // It lists just the links that block it.
   claim if succeeds {
     every it: Reference {
       result.blocking.has(it) == (register.has_reference_as(it, :block) and reached.breaks(it))
@@ -202,9 +160,8 @@ internal fn apply(edit register: Register, previewed: Plan) fails Stale | Blocke
   // a survivor.
   claim succeeds or (fails Stale) or (fails Blocked)
   claim if fails Blocked(refusal) {
-    is_path(register, previewed.roots, refusal.chain)
-      and register.has_reference_as(refusal.chain[refusal.chain.size - 1], :block)
-      and previewed.deletes(refusal.chain[refusal.chain.size - 1].target)
+    is_blocking_chain(refusal.chain, register, previewed.roots)
+      and previewed.deletes(last_of(refusal.chain).target)
       and not previewed.deletes(refusal.blocker())
   }
 
@@ -212,7 +169,7 @@ internal fn apply(edit register: Register, previewed: Plan) fails Stale | Blocke
   claim if fails Blocked(refusal) {
     refusal.is_forced
       and previewed.blocking.first_where(it => register.is_required(it.link))
-        == refusal.chain[refusal.chain.size - 1]
+        == last_of(refusal.chain)
   }
 
   claim if plan(old register, previewed.roots) returns fresh and identical(fresh, previewed) {
@@ -388,7 +345,7 @@ fn Doomed.broken_references(self, register: Register, on_delete: OnDelete) -> Li
 
 // Returns the cascades that lead from a root to the reference's target, and then the reference.
 fn Doomed.chain_to(self, last: Reference) -> List<Reference> {
-  claim result.size > 0 and result[result.size - 1] == last
+  claim result.size > 0 and last_of(result) == last
   claim @positions.has(result[0].target) and @deletions[@positions[result[0].target]].cause is none
   claim every at in 1..result.size {
     result[at].target == result[at - 1].referrer and @is_cause(result[at - 1])
@@ -397,7 +354,7 @@ fn Doomed.chain_to(self, last: Reference) -> List<Reference> {
   var chain: List<Reference> = [last], position = @positions[last.target]
   while @deletions[position].cause is some(cause) {
     decreases position
-    invariant @positions.get(chain[chain.size - 1].target) == position
+    invariant @positions.get(last_of(chain).target) == position
     invariant every at in 1..chain.size {
       chain[at - 1].target == chain[at].referrer and @is_cause(chain[at])
     }
@@ -408,6 +365,21 @@ fn Doomed.chain_to(self, last: Reference) -> List<Reference> {
 
   chain.reverse()
   chain
+}
+
+// What's true of every plan, forced or not. It deletes just the records that were reached, clears
+// just the survivors' links to those that clear by their rule, and knows where it was made.
+spec fn Plan.describes(self, reached: Doomed, register: Register, roots: [RecordId]) -> Bool {
+  @deleted == reached.deletions
+    and (every record: RecordId { @deletes(record) == reached.positions.has(record) })
+    and (every it in @deleted { register.records.has(it.record) })
+    and @cleared == reached.broken_references(register, :clear)
+    and (every it: Reference {
+      @cleared.has(it) == (register.has_reference_as(it, :clear) and reached.breaks(it))
+    })
+    and @roots == roots
+    and @revision == register.revision
+    and identical(@names, register.names)
 }
 
 spec fn Plan.deletes(self, record: RecordId) -> Bool {
@@ -435,10 +407,19 @@ spec fn Doomed.is_justified(self, register: Register, roots: [RecordId]) -> Bool
   }
 }
 
-// Whether the chain starts at a root, and cascades from there to the target of its last reference.
-spec fn is_path(register: Register, roots: [RecordId], chain: [Reference]) -> Bool {
-  chain.size > 0 and roots.has(chain[0].target) and every at in 1..chain.size {
-    register.has_reference_as(chain[at - 1], :cascade)
-      and chain[at].target == chain[at - 1].referrer
-  }
+// Whether the chain starts at a root, cascades from there, and ends with a blocking link.
+spec fn is_blocking_chain(chain: [Reference], register: Register, roots: [RecordId]) -> Bool {
+  chain.size > 0
+    and roots.has(chain[0].target)
+    and register.has_reference_as(last_of(chain), :block)
+    and every at in 1..chain.size {
+      register.has_reference_as(chain[at - 1], :cascade)
+        and chain[at].target == chain[at - 1].referrer
+    }
+}
+
+spec fn last_of(chain: [Reference]) -> Reference {
+  require chain.size > 0
+
+  chain[chain.size - 1]
 }

@@ -214,7 +214,7 @@ fn Both.plan(edit self, roots: [RecordId]) {
       Blocked(refusal) => {
         expect not is_missing and not is_forced and not refusal.is_forced
         check_chain(@model, roots, refusal.chain)
-        expect blocking.has(refusal.chain[refusal.chain.size - 1])
+        expect refusal.chain.last() is some(last) and blocking.has(last)
         expect blocking.map(it => doomed[it.target] + 1).min() == refusal.chain.size
       }
     }
@@ -276,7 +276,7 @@ fn Both.apply(edit self) {
 
 // It has to show the first required link in the plan's list, by a shortest chain.
 fn Both.check_forced_refusal<Tables: Owned>(self, pending: Pending, refusal: Blocked) {
-  last = refusal.chain[refusal.chain.size - 1]
+  last = refusal.chain.last() else panic("a chain is never empty")
   expect pending.plan.blocking.first_where(it => @model.rules[it.link].is_required) == last
   expect refusal.is_forced and refusal.blocker() == last.referrer
   check_chain(@model, pending.roots, refusal.chain)
