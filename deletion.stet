@@ -129,7 +129,8 @@ internal fn plan_forced(register: Register, roots: [RecordId]) -> Plan fails Mis
   claim fails == any root in roots { not register.records.has(root) }
   claim if succeeds { result.describes(reached, register, roots) }
 
-  // It lists just the links that block it.
+  // It lists just the links that block it, and so none if `plan` would accept it.
+  claim if succeeds and plan(register, roots) returns _ { result.blocking.is_empty() }
   claim if succeeds {
     every it: Reference {
       result.blocking.has(it) == (register.has_reference_as(it, :block) and reached.breaks(it))
@@ -153,12 +154,15 @@ internal fn plan_forced(register: Register, roots: [RecordId]) -> Plan fails Mis
   doomed.into_plan(register, roots, blocking)
 }
 
+// Removes what the plan lists from the register.
 internal fn apply(edit register: Register, previewed: Plan) fails Stale | Blocked {
   claim if previewed.revision != old register.revision { fails Stale }
 
-  // Whatever stops a plan that isn't stale shows a real chain, from a record that was asked for to
-  // a survivor.
+  // The prover calls this empty, since the signature says as much today. It's here so that nobody
+  // can add another refusal to the signature, and so stop a fresh plan without showing a chain.
   claim succeeds or (fails Stale) or (fails Blocked)
+
+  // The chain is real, and leads from a record that was asked for to a survivor.
   claim if fails Blocked(refusal) {
     is_blocking_chain(refusal.chain, register, previewed.roots)
       and previewed.deletes(last_of(refusal.chain).target)
@@ -172,6 +176,7 @@ internal fn apply(edit register: Register, previewed: Plan) fails Stale | Blocke
         == last_of(refusal.chain)
   }
 
+  // A fresh plan is accepted, unless it forces a required link outside a transaction.
   claim if plan(old register, previewed.roots) returns fresh and identical(fresh, previewed) {
     succeeds
   }
@@ -214,27 +219,31 @@ internal fn apply(edit register: Register, previewed: Plan) fails Stale | Blocke
     }
   }
 
-  if previewed.revision != register.revision { fail Stale {} }
+  previewed.check_fresh(register)
+  previewed.check_required_links(register)
+  register.remove(previewed.deleted.map(deletion => deletion.record), previewed.blocking)
+}
+
+// Fails unless the register is in the state that the plan was made in.
+fn Plan.check_fresh(self, register: Register) fails Stale {
+  if @revision != register.revision { fail Stale {} }
 
   // Two copies of a catalog could draw the same stamp, and sound links mustn't depend on luck. So
   // the plan is made again, and one whose effect would be different here is stale too. That
   // includes an ordinary plan that would be blocked here, since it lists no blocking links.
-  current = plan_forced(register, previewed.roots) catch _ { fail Stale {} }
-  if current.deleted != previewed.deleted
-      or current.cleared != previewed.cleared
-      or current.blocking != previewed.blocking {
+  current = plan_forced(register, @roots) catch _ { fail Stale {} }
+  if current.deleted != @deleted or current.cleared != @cleared or current.blocking != @blocking {
     fail Stale {}
   }
+}
 
-  // A required link wins over forcing. In a transaction, that's left to the commit.
-  if not register.journal.is_open()
-      and current.blocking.first_where(it => register.is_required(it.link)) is some(required) {
-    chain = follow_cascades(register, previewed.roots).chain_to(required)
-    fail Blocked { chain, is_forced: true, names: register.names }
-  }
-
-  doomed = current.deleted.map(deletion => deletion.record)
-  register.remove(doomed, current.blocking)
+// A required link wins over forcing. In a transaction, that's left to the commit. The plan has to
+// be fresh.
+fn Plan.check_required_links(self, register: Register) fails Blocked {
+  if register.journal.is_open() { return }
+  required = @blocking.first_where(it => register.is_required(it.link)) else return
+  chain = follow_cascades(register, @roots).chain_to(required)
+  fail Blocked { chain, is_forced: true, names: register.names }
 }
 
 // Searches breadth first, with the list of deletions as its queue.
