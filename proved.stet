@@ -8,7 +8,8 @@ import ./register { Register, Pointer }
 import ./ids { Gap }
 import ./originals { Step }
 import ./tables {
-  Blocked, Catalog, Deletion, Holds, Id, Link, LinkTo, OnDelete, Plan, RecordId, Reference, Table,
+  Blocked, Catalog, Deletion, EnrolledTable, Holds, Id, Link, LinkTo, OnDelete, Plan, RecordId,
+  Reference, Table, enrolled_table,
 }
 
 // With two tables, a link can stay in its table or leave it, and an edit could hit the wrong one.
@@ -148,19 +149,19 @@ pub fn transact(
   spec var began = catalog
   is_edited = catalog.transaction((edit tx) => {
     spec began = tx
-    prove identical(tx.tables, after_step(start.tables, start.followers, :begin))
+    prove identical(tx.tables, after_step(start.tables, start.enrolled, :begin))
     proof beginning_stays_in_step(start, tx)
     is_any_accepted = attempt_all(edit tx, changes)
     ended = copy tx
     if ending == :failure { fail GaveUp {} }
     is_any_accepted
   }) catch problem {
-    prove identical(catalog.tables, after_step(ended.tables, ended.followers, :roll_back))
+    prove identical(catalog.tables, after_step(ended.tables, ended.enrolled, :roll_back))
     proof rollback_restores_values(start, began, ended, catalog)
     fail problem
   }
 
-  prove identical(catalog.tables, after_step(ended.tables, ended.followers, :commit))
+  prove identical(catalog.tables, after_step(ended.tables, ended.enrolled, :commit))
   proof commit_keeps_values(start, began, ended, catalog)
   is_edited
 }
@@ -400,26 +401,26 @@ pub fn apply_plan(edit catalog: Catalog<Project>, plan: Plan) {
   // The loop in `apply` is generic, so no invariant there can name these tables.
   prove identical(
     catalog.tables,
-    without_values(old catalog.tables, old catalog.removers, plan.deleted),
+    without_values(old catalog.tables, old catalog.enrolled, plan.deleted),
   )
 }
 
 fn without_values(
   project: Project,
-  removers: [fn(edit Project, RecordId)],
+  enrolled: [EnrolledTable<Project>],
   deleted: [Deletion],
 ) -> Project {
-  claim if is_enrolled(project, removers) {
+  claim if is_enrolled(project, enrolled) {
     is_without(result.tasks, project.tasks, deleted)
       and is_without(result.people, project.people, deleted)
   }
 
-  claim if is_enrolled(project, removers) {
+  claim if is_enrolled(project, enrolled) {
     keeps_levels(result.tasks, project.tasks) and keeps_levels(result.people, project.people)
   }
 
   var rest = copy project
-  tables.remove_values(edit rest, removers, deleted)
+  tables.remove_values(edit rest, enrolled, deleted)
   rest
 }
 
@@ -428,33 +429,19 @@ fn without_values(
 spec fn is_in_step(catalog: Catalog<Project>) -> Bool {
   matches_register(catalog.tables.tasks, catalog.register)
     and matches_register(catalog.tables.people, catalog.register)
-    and catalog.removers.size == catalog.register.table_count()
-    and is_enrolled(catalog.tables, catalog.removers)
-    and catalog.followers.size == catalog.register.table_count()
-    and is_followed(catalog.tables, catalog.followers)
+    and catalog.enrolled.size == catalog.register.table_count()
+    and is_enrolled(catalog.tables, catalog.enrolled)
 }
 
-// Whether each number belongs to just one table, and finds that table's remover.
-spec fn is_enrolled(project: Project, removers: [fn(edit Project, RecordId)]) -> Bool {
+// Whether each number belongs to just one table, and finds that table's functions.
+spec fn is_enrolled(project: Project, enrolled: [EnrolledTable<Project>]) -> Bool {
   (if project.tasks.number is some(number) {
-    number < removers.size and project.people.number != number
+    number < enrolled.size and project.people.number != number
   })
-    and (if project.people.number is some(number) { number < removers.size })
-    and every number, remover in removers {
-      (project.tasks.number == number and remover == tables.remover_of<Project, Task>())
-        or (project.people.number == number and remover == tables.remover_of<Project, Person>())
-    }
-}
-
-// The same for each table's follower.
-spec fn is_followed(project: Project, followers: [fn(edit Project, Step)]) -> Bool {
-  (if project.tasks.number is some(number) {
-    number < followers.size and project.people.number != number
-  })
-    and (if project.people.number is some(number) { number < followers.size })
-    and every number, follower in followers {
-      (project.tasks.number == number and follower == tables.follower_of<Project, Task>())
-        or (project.people.number == number and follower == tables.follower_of<Project, Person>())
+    and (if project.people.number is some(number) { number < enrolled.size })
+    and every number, table in enrolled {
+      (project.tasks.number == number and identical(table, enrolled_table<Project, Task>()))
+        or (project.people.number == number and identical(table, enrolled_table<Project, Person>()))
     }
 }
 

@@ -93,11 +93,8 @@ pub trait Holds<T: Owned>: Owned {
 pub type Catalog<Tables: Owned> {
   internal readonly tables: Tables,
   internal readonly register: Register,
-  // For each table, a function that removes a value from it. A plan doesn't know its records'
-  // types.
-  internal readonly removers: List<fn(edit Tables, RecordId)> = [],
-  // And one that has it follow a transaction's steps.
-  internal readonly followers: List<fn(edit Tables, Step)> = [],
+  // The tables that have been given numbers, in the order of those.
+  internal readonly enrolled: List<EnrolledTable<Tables>> = [],
 }
 
 pub fn Catalog.new(take tables: Tables) -> Catalog<Tables> {
@@ -209,7 +206,7 @@ pub fn Catalog.plan_forced_delete_all(self, records: [RecordId]) -> Plan fails M
 // A forced plan can clear a required link only inside a transaction, and is Blocked outside one.
 pub fn Catalog.apply(edit self, plan: Plan) fails Stale | Blocked uses Random {
   deletion.apply(edit @register, plan)
-  remove_values(edit @tables, @removers, plan.deleted)
+  remove_values(edit @tables, @enrolled, plan.deleted)
 }
 
 // Runs the block as one transaction, and returns its result. If the block fails, all that it did to
@@ -303,17 +300,17 @@ internal spec fn Catalog.declares<Tables: Holds<From> + Holds<To>, From: Owned, 
 
 fn Catalog.begin(edit self) {
   @register.begin()
-  follow_all(edit @tables, @followers, :begin)
+  follow_all(edit @tables, @enrolled, :begin)
 }
 
 fn Catalog.commit(edit self) {
   @register.commit()
-  follow_all(edit @tables, @followers, :commit)
+  follow_all(edit @tables, @enrolled, :commit)
 }
 
 fn Catalog.roll_back(edit self) {
   @register.roll_back()
-  follow_all(edit @tables, @followers, :roll_back)
+  follow_all(edit @tables, @enrolled, :roll_back)
 }
 
 // A catalog from anywhere else lacks this transaction's journal, so it can be neither checked nor
@@ -353,40 +350,43 @@ fn Catalog.enroll<Tables: Holds<T>, T: Owned>(edit self) -> Size {
     table.originals.begin_all(@register.journal.savepoints.size)
   })
 
-  @removers.push(remover_of<Tables, T>())
-  @followers.push(follower_of<Tables, T>())
+  @enrolled.push(enrolled_table<Tables, T>())
   number
+}
+
+// What a catalog can do to a table without knowing its type, as a plan and a transaction have to.
+internal data EnrolledTable<Tables: Owned> {
+  remove_value: fn(edit Tables, RecordId),
+  follow: fn(edit Tables, Step),
+}
+
+// This and the two loops below are apart from Catalog's methods so that the proofs can name them.
+internal fn enrolled_table<Tables: Holds<T>, T: Owned>() -> EnrolledTable<Tables> {
+  EnrolledTable { remove_value: remove_value<Tables, T>(_, _), follow: follow<Tables, T>(_, _) }
 }
 
 internal fn remove_values<Tables: Owned>(
   edit tables: Tables,
-  removers: [fn(edit Tables, RecordId)],
+  enrolled: [EnrolledTable<Tables>],
   deleted: [Deletion],
 ) {
-  for it in deleted { removers[it.record.table](edit tables, it.record) }
+  for it in deleted {
+    enrolled[it.record.table].remove_value(edit tables, it.record)
+  }
 }
 
-// It has a name so that proved.stet can say which remover goes with which table.
-internal fn remover_of<Tables: Holds<T>, T: Owned>() -> fn(edit Tables, RecordId) {
-  remove_value<Tables, T>(_, _)
+internal fn follow_all<Tables: Owned>(
+  edit tables: Tables,
+  enrolled: [EnrolledTable<Tables>],
+  step: Step,
+) {
+  for table in enrolled { table.follow(edit tables, step) }
 }
 
 fn remove_value<Tables: Holds<T>, T: Owned>(edit tables: Tables, record: RecordId) {
   edit_checked<Tables, T>(edit tables, (edit table) => {
     table.originals.offer(record, table.values.swap_remove(record))
   })
-}
-
-internal fn follow_all<Tables: Owned>(
-  edit tables: Tables,
-  followers: [fn(edit Tables, Step)],
-  step: Step,
-) {
-  for follower in followers { follower(edit tables, step) }
-}
-
-internal fn follower_of<Tables: Holds<T>, T: Owned>() -> fn(edit Tables, Step) {
-  follow<Tables, T>(_, _)
 }
 
 fn follow<Tables: Holds<T>, T: Owned>(edit tables: Tables, step: Step) {

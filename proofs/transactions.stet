@@ -3,11 +3,11 @@
 part of proved
 
 // The loop in `follow_all` is generic, so no invariant there can name these tables.
-fn after_step(project: Project, followers: [fn(edit Project, Step)], step: Step) -> Project {
-  claim if is_followed(project, followers) { have_followed(result, project, step, followers.size) }
+fn after_step(project: Project, enrolled: [EnrolledTable<Project>], step: Step) -> Project {
+  claim if is_enrolled(project, enrolled) { have_followed(result, project, step, enrolled.size) }
 
   var next = copy project
-  tables.follow_all(edit next, followers, step)
+  tables.follow_all(edit next, enrolled, step)
   next
 }
 
@@ -28,9 +28,8 @@ spec fn has_followed<T: Owned>(table: Table<T>, before: Table<T>, step: Step, co
 
 // Whether the tables have taken that step, and have the numbers and functions that they had.
 spec fn has_stepped(catalog: Catalog<Project>, before: Catalog<Project>, step: Step) -> Bool {
-  have_followed(catalog.tables, before.tables, step, before.followers.size)
-    and identical(catalog.removers, before.removers)
-    and identical(catalog.followers, before.followers)
+  have_followed(catalog.tables, before.tables, step, before.enrolled.size)
+    and identical(catalog.enrolled, before.enrolled)
     and catalog.register.table_count() == before.register.table_count()
     and catalog.register.journal.savepoints.size
       == before.register.journal.savepoints.size + if step == :begin { 1 } else { -1 }
