@@ -111,7 +111,7 @@ internal fn plan(register: Register, roots: [RecordId]) -> Plan fails Missing | 
     is_blocking_chain(refusal.chain, register, roots) and reached.breaks(last_of(refusal.chain))
   }
 
-  for root in roots { register.check_exists(root, root.table) }
+  for root in roots { register.check_in_table(root, root.table) }
 
   doomed = follow_cascades(register, roots)
   if doomed.broken_references(register, :block).first() is some(nearest) {
@@ -147,7 +147,7 @@ internal fn plan_forced(register: Register, roots: [RecordId]) -> Plan fails Mis
     }
   }
 
-  for root in roots { register.check_exists(root, root.table) }
+  for root in roots { register.check_in_table(root, root.table) }
 
   doomed = follow_cascades(register, roots)
   blocking = doomed.broken_references(register, :block)

@@ -6,7 +6,11 @@ import ./ids { Gap, Names, RecordId }
 // from another catalog.
 pub type Missing { pub readonly record: RecordId, label: Text }
 
-internal fn Missing.new(record: RecordId, take label: Text) -> Missing { Missing { record, label } }
+// An id that was undone, or is another catalog's, may number its table differently. So the caller
+// says which table it's meant for.
+internal fn Missing.new(record: RecordId, table_name: Str?) -> Missing {
+  Missing { record, label: record.label(table_name) }
+}
 
 Missing is Shown {
   fn text(self) -> Text { "{@label} doesn't exist" }

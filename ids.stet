@@ -12,7 +12,10 @@ internal fn RecordId.new(table: Size, number: Int, stamp: Int) -> RecordId {
 }
 
 // As in "orders #7".
-internal fn RecordId.label(self, table_name: Str) -> Text { "{table_name} #{@number}" }
+internal fn RecordId.label(self, table_name: Str?) -> Text {
+  name = table_name else return "#{@number} of an unknown table"
+  "{name} #{@number}"
+}
 
 // A declared link, between any two tables. Like a record's id, it has the stamp of the edit that
 // made it.
@@ -31,14 +34,9 @@ pub data Gap { record: RecordId, link: LinkId }
 // The names of a catalog's tables and links, in the order of their numbers.
 internal data Names { tables: List<Text> = [], links: List<Text> = [] }
 
-internal fn Names.record(self, record: RecordId) -> Text { @record_in(record.table, record) }
+internal fn Names.table(self, number: Size) -> Str? { @tables.get(number) }
 
-// An id that was undone, or is another catalog's, may number its table differently. So a caller
-// that knows which table it's meant for says so.
-internal fn Names.record_in(self, table: Size, record: RecordId) -> Text {
-  name = @tables.get(table) else return "#{record.number} of an unknown table"
-  record.label(name)
-}
+internal fn Names.record(self, record: RecordId) -> Text { record.label(@table(record.table)) }
 
 internal fn Names.link(self, link: LinkId) -> Str { @links[link.number] }
 

@@ -148,13 +148,19 @@ internal fn Register.has_link(self, link: LinkId) -> Bool {
 
 internal fn Register.is_required(self, link: LinkId) -> Bool { @links[link.number].is_required }
 
+// Fails unless the record exists, in any table. The caller names the one that it's meant for, since
+// a table that has never been used has no number, and planning mustn't give it one.
+internal fn Register.check_exists(self, record: RecordId, table_name: Str) fails Missing {
+  claim succeeds == @records.has(record)
+
+  if not @records.has(record) { fail Missing(record, table_name) }
+}
+
 // Fails unless the record exists, and is in that table.
-internal fn Register.check_exists(self, record: RecordId, table: Size) fails Missing {
+internal fn Register.check_in_table(self, record: RecordId, table: Size) fails Missing {
   claim succeeds == @has_in(record, table)
 
-  if record.table != table or not @records.has(record) {
-    fail Missing(record, @names.record_in(table, record))
-  }
+  if record.table != table or not @records.has(record) { fail Missing(record, @names.table(table)) }
 }
 
 // Makes sure that every record in the link's table has a target, now and from now on. In a
@@ -275,7 +281,7 @@ fn Register.check_pointers(self, table: Size, pointers: [Pointer]) fails Missing
   claim succeeds == @allows(table, pointers)
 
   for index, pointer in pointers {
-    @check_exists(pointer.target, @links[pointer.link.number].to_table)
+    @check_in_table(pointer.target, @links[pointer.link.number].to_table)
     if pointers[..index].any(earlier => earlier.link == pointer.link) {
       fail LinkError.given_twice(@names.link(pointer.link))
     }
@@ -307,8 +313,8 @@ internal fn Register.set_link(edit self, link: LinkId, referrer: RecordId, targe
     }
   }
 
-  @check_exists(referrer, @links[link.number].from_table)
-  @check_exists(target, @links[link.number].to_table)
+  @check_in_table(referrer, @links[link.number].from_table)
+  @check_in_table(target, @links[link.number].to_table)
   cuts = @links[link.number].relink(referrer, target, @journal.is_open())
   @journal.note(:relinked(link.number, referrer, cuts), @records, @links)
   @revision = Revision.next(edit @last_count)
@@ -327,7 +333,7 @@ internal fn Register.clear_link(edit self, link: LinkId, referrer: RecordId)
     }
   }
 
-  @check_exists(referrer, @links[link.number].from_table)
+  @check_in_table(referrer, @links[link.number].from_table)
   if @links[link.number].is_required {
     if not @journal.is_open() { fail LinkError.required(@names.link(link)) }
     @journal.defer(Gap { record: referrer, link })
@@ -343,7 +349,7 @@ internal fn Register.touch(edit self, record: RecordId, table: Size) fails Missi
   claim succeeds == @has_in(record, table)
   claim identical(@links, old @links)
 
-  @check_exists(record, table)
+  @check_in_table(record, table)
   @revision = Revision.next(edit @last_count)
 }
 

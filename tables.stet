@@ -180,7 +180,7 @@ pub fn Catalog.clear_link<Tables: Owned, From, To>(
 // Works out all that deleting a record would do, and changes nothing.
 pub fn Catalog.plan_delete<Tables: Holds<T>, T: Owned>(self, id: Id<T>) -> Plan
     fails Missing | Blocked {
-  @check_exists(id)
+  @register.check_exists(id.record, @table<T>().name)
   @plan_delete_all([id.record])
 }
 
@@ -193,7 +193,7 @@ pub fn Catalog.plan_delete_all(self, records: [RecordId]) -> Plan fails Missing 
 // plan lists it in `blocking`.
 pub fn Catalog.plan_forced_delete<Tables: Holds<T>, T: Owned>(self, id: Id<T>) -> Plan
     fails Missing {
-  @check_exists(id)
+  @register.check_exists(id.record, @table<T>().name)
   @plan_forced_delete_all([id.record])
 }
 
@@ -318,13 +318,6 @@ fn Catalog.roll_back(edit self) {
 fn Catalog.check_inside(self, began: (Size, Revision?)) {
   if @register.journal.innermost() != began {
     panic("the catalog was replaced by one from outside its transaction")
-  }
-}
-
-// The register can't name a table that has never been used, and planning mustn't give it a number.
-fn Catalog.check_exists<Tables: Holds<T>, T: Owned>(self, id: Id<T>) fails Missing {
-  if not @register.records.has(id.record) {
-    fail Missing(id.record, id.record.label(@table<T>().name))
   }
 }
 
