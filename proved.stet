@@ -49,15 +49,8 @@ pub data GaveUp {}
 
 // Returns false if the edit is refused, or is a transaction that leaves no edit behind.
 fn attempt(edit catalog: Catalog<Project>, change: Edit) -> Bool {
-  claim if is_in_step(old catalog) { is_in_step(catalog) }
-  claim if is_in_step(old catalog) { keeps_numbers(catalog.tables, old catalog.tables) }
-  claim if is_in_step(old catalog) { keeps_originals(catalog, old catalog) }
-  claim keeps_links(catalog.register, old catalog.register)
-  claim if result {
-    catalog.register.revision.count > old catalog.register.revision.count
-  } else {
-    is_restored(catalog.register, old catalog.register)
-  }
+  claim stays_in_step(catalog, old catalog)
+  claim is_reported(result, catalog.register, old catalog.register)
 
   match change {
     :task_to_task(call) => make_call(edit catalog, call)
@@ -78,27 +71,13 @@ fn attempt(edit catalog: Catalog<Project>, change: Edit) -> Bool {
 
 // Returns whether any of them was accepted.
 fn attempt_all(edit catalog: Catalog<Project>, changes: [Edit]) -> Bool {
-  claim if is_in_step(old catalog) { is_in_step(catalog) }
-  claim if is_in_step(old catalog) { keeps_numbers(catalog.tables, old catalog.tables) }
-  claim if is_in_step(old catalog) { keeps_originals(catalog, old catalog) }
-  claim keeps_links(catalog.register, old catalog.register)
-  claim if result {
-    catalog.register.revision.count > old catalog.register.revision.count
-  } else {
-    is_restored(catalog.register, old catalog.register)
-  }
+  claim stays_in_step(catalog, old catalog)
+  claim is_reported(result, catalog.register, old catalog.register)
 
   var is_edited = false
   for change in changes {
-    invariant if is_in_step(old catalog) { is_in_step(catalog) }
-    invariant if is_in_step(old catalog) { keeps_numbers(catalog.tables, old catalog.tables) }
-    invariant if is_in_step(old catalog) { keeps_originals(catalog, old catalog) }
-    invariant keeps_links(catalog.register, old catalog.register)
-    invariant if is_edited {
-      catalog.register.revision.count > old catalog.register.revision.count
-    } else {
-      is_restored(catalog.register, old catalog.register)
-    }
+    invariant stays_in_step(catalog, old catalog)
+    invariant is_reported(is_edited, catalog.register, old catalog.register)
 
     if attempt(edit catalog, change) { is_edited = true }
   }
@@ -133,17 +112,8 @@ pub fn transact(
   }
 
   // The rest is what `attempt` claims of every edit.
-  claim if is_in_step(old catalog) { is_in_step(catalog) }
-  claim if is_in_step(old catalog) { keeps_numbers(catalog.tables, old catalog.tables) }
-  claim if is_in_step(old catalog) { keeps_originals(catalog, old catalog) }
-  claim keeps_links(catalog.register, old catalog.register)
-  claim if succeeds {
-    if result {
-      catalog.register.revision.count > old catalog.register.revision.count
-    } else {
-      is_restored(catalog.register, old catalog.register)
-    }
-  }
+  claim stays_in_step(catalog, old catalog)
+  claim if succeeds { is_reported(result, catalog.register, old catalog.register) }
 
   spec start = catalog
   spec var began = catalog
@@ -216,14 +186,7 @@ pub fn plan_then_edit(
   claim if succeeds { not result }
 
   plan = if is_forced { catalog.plan_forced_delete(id) } else { catalog.plan_delete(id) }
-  spec planned_at = catalog.register.revision.count
-  var is_edited = false
-  for change in changes {
-    invariant catalog.register.revision.count >= planned_at + Int(is_edited)
-
-    if attempt(edit catalog, change) { is_edited = true }
-  }
-
+  is_edited = attempt_all(edit catalog, changes)
   catalog.apply(plan)
   is_edited
 }
@@ -295,19 +258,9 @@ pub fn follow_after_any_edits(earlier: [Edit], later: [Edit], task: Id<Task>) ->
   claim result
 
   var catalog = start("tasks", "people")
-  for change in earlier {
-    invariant is_in_step(catalog)
-
-    _ = attempt(edit catalog, change)
-  }
-
+  _ = attempt_all(edit catalog, earlier)
   done_by = catalog.add_link<Task, Person>("done by", :cascade)
-  for change in later {
-    invariant is_in_step(catalog) and catalog.declares(done_by)
-
-    _ = attempt(edit catalog, change)
-  }
-
+  _ = attempt_all(edit catalog, later)
   person = catalog.target(done_by, task) else return true
   catalog.has(person) and catalog.get(person) is not none
 }
@@ -385,10 +338,7 @@ pub fn call_on_task(edit catalog: Catalog<Project>, call: Call<Task, Person>) {
 
 // Applying a plan removes the values that it lists, and leaves every other as it was.
 pub fn apply_plan(edit catalog: Catalog<Project>, plan: Plan) {
-  claim if is_in_step(old catalog) { is_in_step(catalog) }
-  claim if is_in_step(old catalog) { keeps_numbers(catalog.tables, old catalog.tables) }
-  claim if is_in_step(old catalog) { keeps_originals(catalog, old catalog) }
-  claim keeps_links(catalog.register, old catalog.register)
+  claim stays_in_step(catalog, old catalog)
   claim if is_in_step(old catalog) and succeeds {
     lost_just<Project, Task>(catalog, old catalog, plan)
       and lost_just<Project, Person>(catalog, old catalog, plan)
@@ -431,6 +381,26 @@ spec fn is_in_step(catalog: Catalog<Project>) -> Bool {
     and matches_register(catalog.tables.people, catalog.register)
     and catalog.enrolled.size == catalog.register.table_count()
     and is_enrolled(catalog.tables, catalog.enrolled)
+}
+
+// What every edit keeps, whether or not it's accepted. The law is that the tables stay in step, and
+// the rest lets that be proved of a whole transaction.
+spec fn stays_in_step(catalog: Catalog<Project>, before: Catalog<Project>) -> Bool {
+  keeps_links(catalog.register, before.register)
+    and if is_in_step(before) {
+      is_in_step(catalog)
+        and keeps_numbers(catalog.tables, before.tables)
+        and keeps_originals(catalog, before)
+    }
+}
+
+// Whether the register has a later revision if it's said to be edited, and is as it was if not.
+spec fn is_reported(is_edited: Bool, register: Register, before: Register) -> Bool {
+  if is_edited {
+    register.revision.count > before.revision.count
+  } else {
+    is_restored(register, before)
+  }
 }
 
 // Whether each number belongs to just one table, and finds that table's functions.
