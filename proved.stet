@@ -1,53 +1,29 @@
-// This file is only here for its proofs, which are about several calls of the public methods. The
-// package's users can't import it.
+// The laws that README.md cites about the methods that users call. Each is the claim of a function
+// that makes those calls on a sample catalog. The terms that they use are at the end, and the
+// sample and the scaffolding are in proofs/. The package's users can't import this file.
 
-part proofs/transactions
+part proofs/sample, proofs/edits, proofs/applying, proofs/transactions
 
 import ./failures { Incomplete }
-import ./register { Register, Pointer }
 import ./ids { Gap }
 import ./originals { Step }
+import ./register { Pointer, Register }
 import ./tables {
   Blocked, Catalog, Deletion, EnrolledTable, Holds, Id, Link, LinkTo, OnDelete, Plan, RecordId,
   Reference, Table, enrolled_table,
 }
 
-// With two tables, a link can stay in its table or leave it, and an edit could hit the wrong one.
-pub data Task { hours: Int }
-pub data Person { name: Text }
-pub data Project { tasks: Table<Task>, people: Table<Person> }
+// ---- Records and links
 
-Project is Holds<Task> {
-  fn table(self) -> read Table<Task> { @tasks }
-  fn edit_table(edit self, change: fn(edit Table<Task>)) { change(edit @tasks) }
+// A new catalog has a value for just the records in its register.
+pub fn start(tasks_name: Str, people_name: Str) -> Catalog<Project> {
+  claim is_in_step(result)
+
+  Catalog.new(Project { tasks: Table.new(tasks_name), people: Table.new(people_name) })
 }
 
-Project is Holds<Person> {
-  fn table(self) -> read Table<Person> { @people }
-  fn edit_table(edit self, change: fn(edit Table<Person>)) { change(edit @people) }
-}
-
-// Each public method that edits a catalog has a case here, or in Edit if it's for no one table.
-pub type Call<From: Owned, To: Owned> =
-  | add_link(Text, OnDelete)
-  | require_link(Link<From, To>)
-  | insert(From, List<LinkTo<From>>)
-  | update(Id<From>, From)
-  | set_link(Link<From, To>, Id<From>, Id<To>)
-  | clear_link(Link<From, To>, Id<From>)
-
-pub type Edit =
-  | task_to_task(Call<Task, Task>)
-  | task_to_person(Call<Task, Person>)
-  | person_to_task(Call<Person, Task>)
-  | person_to_person(Call<Person, Person>)
-  | apply(Plan)
-  | transaction(List<Edit>, Ending)
-
-pub type Ending = normal | failure
-pub data GaveUp {}
-
-// Returns false if the edit is refused, or is a transaction that leaves no edit behind.
+// So it does after any edit, and a refused one changes no record or link. Returns false if the edit
+// is refused, or is a transaction that leaves no edit behind.
 fn attempt(edit catalog: Catalog<Project>, change: Edit) -> Bool {
   claim stays_in_step(catalog, old catalog)
   claim is_reported(result, catalog.register, old catalog.register)
@@ -69,109 +45,100 @@ fn attempt(edit catalog: Catalog<Project>, change: Edit) -> Bool {
   true
 }
 
-// Returns whether any of them was accepted.
-fn attempt_all(edit catalog: Catalog<Project>, changes: [Edit]) -> Bool {
-  claim stays_in_step(catalog, old catalog)
-  claim is_reported(result, catalog.register, old catalog.register)
-
-  var is_edited = false
-  for change in changes {
-    invariant stays_in_step(catalog, old catalog)
-    invariant is_reported(is_edited, catalog.register, old catalog.register)
-
-    if attempt(edit catalog, change) { is_edited = true }
-  }
-
-  is_edited
+// No link points at a missing record, as a user sees it. `add_link` claims that the catalog
+// declares the link that it returns, and `attempt` that it goes on doing so.
+pub proof fn links_find_values(catalog: Catalog<Project>) {
+  require is_in_step(catalog)
+  claim finds_values<Project, Task, Task>(catalog), finds_values<Project, Task, Person>(catalog)
+  claim finds_values<Project, Person, Task>(catalog), finds_values<Project, Person, Person>(catalog)
 }
 
-// Attempts the edits in one transaction, and returns whether any of them was accepted. `ended` gets
-// what the catalog was when the block ended.
-pub fn transact(
-  edit catalog: Catalog<Project>,
-  changes: [Edit],
-  ending: Ending,
-  edit ended: Catalog<Project>,
-) -> Bool {
-  // A transaction that fails leaves every record, value, link and requirement as it was.
-  claim if fails { is_restored(catalog.register, old catalog.register) }
-  claim if fails and is_in_step(old catalog) { has_same_values(catalog, old catalog) }
+// The same from start to finish, which shows that those laws fit together.
+pub fn follow_after_any_edits(earlier: [Edit], later: [Edit], task: Id<Task>) -> Bool {
+  claim result
 
-  // One that commits keeps all that its block did.
-  claim if succeeds { catalog.register.is_unedited(ended.register) }
-  claim if succeeds and is_in_step(old catalog) { has_same_values(catalog, ended) }
-
-  // It fails only if its block does, or if it's the outermost and a required link is lacking.
-  claim (fails GaveUp) == (ending == :failure)
-  claim (fails Incomplete)
-    == (ending == :normal
-      and not (old catalog).is_in_transaction()
-      and any gap: Gap { ended.register.state().has_gap(gap) })
-  claim if fails Incomplete(refusal) {
-    every gap: Gap { refusal.gaps.has(gap) == ended.register.state().has_gap(gap) }
-  }
-
-  // The rest is what `attempt` claims of every edit.
-  claim stays_in_step(catalog, old catalog)
-  claim if succeeds { is_reported(result, catalog.register, old catalog.register) }
-
-  spec start = catalog
-  spec var began = catalog
-  is_edited = catalog.transaction((edit tx) => {
-    spec began = tx
-    prove identical(tx.tables, after_step(start.tables, start.enrolled, :begin))
-    proof beginning_stays_in_step(start, tx)
-    is_any_accepted = attempt_all(edit tx, changes)
-    ended = copy tx
-    if ending == :failure { fail GaveUp {} }
-    is_any_accepted
-  }) catch problem {
-    prove identical(catalog.tables, after_step(ended.tables, ended.enrolled, :roll_back))
-    proof rollback_restores_values(start, began, ended, catalog)
-    fail problem
-  }
-
-  prove identical(catalog.tables, after_step(ended.tables, ended.enrolled, :commit))
-  proof commit_keeps_values(start, began, ended, catalog)
-  is_edited
+  var catalog = start("tasks", "people")
+  _ = attempt_all(edit catalog, earlier)
+  done_by = catalog.add_link<Task, Person>("done by", :cascade)
+  _ = attempt_all(edit catalog, later)
+  person = catalog.target(done_by, task) else return true
+  catalog.has(person) and catalog.get(person) is not none
 }
 
-// Lets `make_call` claim these of a Project. Left to `attempt`, all the calls would be searched at
-// once, which takes minutes.
-trait Checked: Owned {
-  spec in_step(catalog: Catalog<Self>) -> Bool
-  spec can_undo(catalog: Catalog<Self>, before: Catalog<Self>) -> Bool
-}
-
-Project is Checked {
-  spec fn in_step(catalog: Catalog<Project>) -> Bool { is_in_step(catalog) }
-
-  spec fn can_undo(catalog: Catalog<Project>, before: Catalog<Project>) -> Bool {
-    keeps_originals(catalog, before)
-  }
-}
-
-fn make_call<Tables: Checked + Holds<From> + Holds<To>, From: Owned + Copy, To: Owned>(
-  edit catalog: Catalog<Tables>,
-  call: Call<From, To>,
+// So the register's claims, which are about references, say what a user finds by `target`.
+pub proof fn target_reads_register(
+  catalog: Catalog<Project>,
+  link: Link<Task, Person>,
+  task: Id<Task>,
+  person: Id<Person>,
 ) {
-  claim if Tables.in_step(old catalog) { Tables.in_step(catalog) }
-  claim if Tables.in_step(old catalog) { Tables.can_undo(catalog, old catalog) }
-  claim keeps_links(catalog.register, old catalog.register)
+  require catalog.declares(link)
+  claim (catalog.target(link, task) == person) == catalog.register.has_reference(Reference {
+    referrer: task.record,
+    link: link.id,
+    target: person.record,
+  })
+}
+
+// A valid insert is accepted, and stores its value with just the links that it was given.
+pub fn insert_task(edit catalog: Catalog<Project>, task: Task, links: [LinkTo<Task>]) -> Id<Task> {
+  spec pointers = links.map(link => link.pointer)
+
+  claim catalog.tables.tasks.number is some(number)
+    and succeeds == (old catalog.register).allows(number, pointers)
+  claim if succeeds { catalog.get(result) == task }
   claim if succeeds {
-    catalog.register.revision.count > old catalog.register.revision.count
-  } else {
-    catalog.register.is_unedited(old catalog.register)
+    every it: Pointer {
+      pointers.has(it) == catalog.register.has_reference(Reference {
+        referrer: result.record,
+        link: it.link,
+        target: it.target,
+      })
+    }
   }
 
-  match call {
-    :add_link(name, on_delete) => { _ = catalog.add_link<From, To>(name, on_delete) }
-    :require_link(link) => catalog.require_link(link)
-    :insert(value, links) => { _ = catalog.insert(value, links) }
-    :update(id, value) => catalog.update(id, (edit it) => it = value)
-    :set_link(link, referrer, target) => catalog.set_link(link, referrer, target)
-    :clear_link(link, referrer) => catalog.clear_link(link, referrer)
+  catalog.insert(task, links)
+}
+
+// An insert or an update changes no value but its own, and other calls change none.
+pub fn call_on_task(edit catalog: Catalog<Project>, call: Call<Task, Person>) {
+  proved require is_in_step(catalog)
+  claim every id: Id<Person> { identical(catalog.get(id), (old catalog).get(id)) }
+  claim every id: Id<Task> {
+    if succeeds and call is :update(updated, task) and id == updated {
+      catalog.get(id) == task
+    } else if succeeds and call is :insert(_, _) and not (old catalog).has(id) {
+      true
+    } else {
+      identical(catalog.get(id), (old catalog).get(id))
+    }
   }
+
+  claim catalog.count<Task>()
+    == (old catalog).count<Task>() + Int(succeeds and call is :insert(_, _))
+
+  make_call(edit catalog, call)
+}
+
+// ---- Deletions
+
+// Applying a plan removes the values that it lists, and leaves every other as it was.
+pub fn apply_plan(edit catalog: Catalog<Project>, plan: Plan) {
+  claim stays_in_step(catalog, old catalog)
+  claim if is_in_step(old catalog) and succeeds {
+    lost_just<Project, Task>(catalog, old catalog, plan)
+      and lost_just<Project, Person>(catalog, old catalog, plan)
+  }
+
+  claim if fails { identical(catalog, old catalog) }
+
+  catalog.apply(plan)
+
+  // The loop in `apply` is generic, so no invariant there can name these tables.
+  prove identical(
+    catalog.tables,
+    without_values(old catalog.tables, old catalog.enrolled, plan.deleted),
+  )
 }
 
 // Makes a plan, attempts some edits, and then applies the plan. Returns whether any edit was
@@ -239,66 +206,60 @@ pub proof fn forcing_needlessly_changes_nothing(catalog: Catalog<Project>, recor
   }
 }
 
-pub fn start(tasks_name: Str, people_name: Str) -> Catalog<Project> {
-  claim is_in_step(result)
+// ---- Transactions
 
-  Catalog.new(Project { tasks: Table.new(tasks_name), people: Table.new(people_name) })
-}
+// Attempts the edits in one transaction, and returns whether any of them was accepted. `ended` gets
+// what the catalog was when the block ended.
+pub fn transact(
+  edit catalog: Catalog<Project>,
+  changes: [Edit],
+  ending: Ending,
+  edit ended: Catalog<Project>,
+) -> Bool {
+  // A transaction that fails leaves every record, value, link and requirement as it was.
+  claim if fails { is_restored(catalog.register, old catalog.register) }
+  claim if fails and is_in_step(old catalog) { has_same_values(catalog, old catalog) }
 
-// No link points at a missing record, as a user sees it. `add_link` claims that the catalog
-// declares the link that it returns, and `attempt` that it goes on doing so.
-pub proof fn links_find_values(catalog: Catalog<Project>) {
-  require is_in_step(catalog)
-  claim finds_values<Project, Task, Task>(catalog), finds_values<Project, Task, Person>(catalog)
-  claim finds_values<Project, Person, Task>(catalog), finds_values<Project, Person, Person>(catalog)
-}
+  // One that commits keeps all that its block did.
+  claim if succeeds { catalog.register.is_unedited(ended.register) }
+  claim if succeeds and is_in_step(old catalog) { has_same_values(catalog, ended) }
 
-// The same from start to finish, which shows that those laws fit together.
-pub fn follow_after_any_edits(earlier: [Edit], later: [Edit], task: Id<Task>) -> Bool {
-  claim result
-
-  var catalog = start("tasks", "people")
-  _ = attempt_all(edit catalog, earlier)
-  done_by = catalog.add_link<Task, Person>("done by", :cascade)
-  _ = attempt_all(edit catalog, later)
-  person = catalog.target(done_by, task) else return true
-  catalog.has(person) and catalog.get(person) is not none
-}
-
-// So the register's claims, which are about references, say what a user finds by `target`.
-pub proof fn target_reads_register(
-  catalog: Catalog<Project>,
-  link: Link<Task, Person>,
-  task: Id<Task>,
-  person: Id<Person>,
-) {
-  require catalog.declares(link)
-  claim (catalog.target(link, task) == person) == catalog.register.has_reference(Reference {
-    referrer: task.record,
-    link: link.id,
-    target: person.record,
-  })
-}
-
-// A valid insert is accepted, and stores its value with just the links that it was given.
-pub fn insert_task(edit catalog: Catalog<Project>, task: Task, links: [LinkTo<Task>]) -> Id<Task> {
-  spec pointers = links.map(link => link.pointer)
-
-  claim catalog.tables.tasks.number is some(number)
-    and succeeds == (old catalog.register).allows(number, pointers)
-  claim if succeeds { catalog.get(result) == task }
-  claim if succeeds {
-    every it: Pointer {
-      pointers.has(it) == catalog.register.has_reference(Reference {
-        referrer: result.record,
-        link: it.link,
-        target: it.target,
-      })
-    }
+  // It fails only if its block does, or if it's the outermost and a required link is lacking.
+  claim (fails GaveUp) == (ending == :failure)
+  claim (fails Incomplete)
+    == (ending == :normal
+      and not (old catalog).is_in_transaction()
+      and any gap: Gap { ended.register.state().has_gap(gap) })
+  claim if fails Incomplete(refusal) {
+    every gap: Gap { refusal.gaps.has(gap) == ended.register.state().has_gap(gap) }
   }
 
-  catalog.insert(task, links)
+  // The rest is what `attempt` claims of every edit.
+  claim stays_in_step(catalog, old catalog)
+  claim if succeeds { is_reported(result, catalog.register, old catalog.register) }
+
+  spec start = catalog
+  spec var began = catalog
+  is_edited = catalog.transaction((edit tx) => {
+    spec began = tx
+    prove identical(tx.tables, after_step(start.tables, start.enrolled, :begin))
+    proof beginning_stays_in_step(start, tx)
+    is_any_accepted = attempt_all(edit tx, changes)
+    ended = copy tx
+    if ending == :failure { fail GaveUp {} }
+    is_any_accepted
+  }) catch problem {
+    prove identical(catalog.tables, after_step(ended.tables, ended.enrolled, :roll_back))
+    proof rollback_restores_values(start, began, ended, catalog)
+    fail problem
+  }
+
+  prove identical(catalog.tables, after_step(ended.tables, ended.enrolled, :commit))
+  proof commit_keeps_values(start, began, ended, catalog)
+  is_edited
 }
+
+// ---- Other catalogs, and copies
 
 // Inserts a record in each of any two catalogs, which may be copies of one, and returns whether
 // they got the same id. That takes two draws from Random that are equal.
@@ -316,63 +277,7 @@ pub fn add_link_in_both(edit one: Catalog<Project>, edit other: Catalog<Project>
     == other.add_link<Task, Task>("part of", :cascade).id
 }
 
-// An insert or an update changes no value but its own, and other calls change none.
-pub fn call_on_task(edit catalog: Catalog<Project>, call: Call<Task, Person>) {
-  proved require is_in_step(catalog)
-  claim every id: Id<Person> { identical(catalog.get(id), (old catalog).get(id)) }
-  claim every id: Id<Task> {
-    if succeeds and call is :update(updated, task) and id == updated {
-      catalog.get(id) == task
-    } else if succeeds and call is :insert(_, _) and not (old catalog).has(id) {
-      true
-    } else {
-      identical(catalog.get(id), (old catalog).get(id))
-    }
-  }
-
-  claim catalog.count<Task>()
-    == (old catalog).count<Task>() + Int(succeeds and call is :insert(_, _))
-
-  make_call(edit catalog, call)
-}
-
-// Applying a plan removes the values that it lists, and leaves every other as it was.
-pub fn apply_plan(edit catalog: Catalog<Project>, plan: Plan) {
-  claim stays_in_step(catalog, old catalog)
-  claim if is_in_step(old catalog) and succeeds {
-    lost_just<Project, Task>(catalog, old catalog, plan)
-      and lost_just<Project, Person>(catalog, old catalog, plan)
-  }
-
-  claim if fails { identical(catalog, old catalog) }
-
-  catalog.apply(plan)
-
-  // The loop in `apply` is generic, so no invariant there can name these tables.
-  prove identical(
-    catalog.tables,
-    without_values(old catalog.tables, old catalog.enrolled, plan.deleted),
-  )
-}
-
-fn without_values(
-  project: Project,
-  enrolled: [EnrolledTable<Project>],
-  deleted: [Deletion],
-) -> Project {
-  claim if is_enrolled(project, enrolled) {
-    is_without(result.tasks, project.tasks, deleted)
-      and is_without(result.people, project.people, deleted)
-  }
-
-  claim if is_enrolled(project, enrolled) {
-    keeps_levels(result.tasks, project.tasks) and keeps_levels(result.people, project.people)
-  }
-
-  var rest = copy project
-  tables.remove_values(edit rest, enrolled, deleted)
-  rest
-}
+// ---- The terms that the laws use
 
 // Whether the tables hold a value for just the records in the register. `start` shows that a new
 // catalog does, and `attempt` that every edit keeps it so. The other laws can then assume it.
@@ -381,6 +286,14 @@ spec fn is_in_step(catalog: Catalog<Project>) -> Bool {
     and matches_register(catalog.tables.people, catalog.register)
     and catalog.enrolled.size == catalog.register.table_count()
     and is_enrolled(catalog.tables, catalog.enrolled)
+}
+
+spec fn matches_register<T: Owned>(table: Table<T>, register: Register) -> Bool {
+  table.originals.levels.size
+      == (if table.number is none { 0 } else { register.journal.savepoints.size })
+    and every record: RecordId {
+      table.values.has(record) == (table.number == record.table and register.records.has(record))
+    }
 }
 
 // What every edit keeps, whether or not it's accepted. The law is that the tables stay in step, and
@@ -403,26 +316,6 @@ spec fn is_reported(is_edited: Bool, register: Register, before: Register) -> Bo
   }
 }
 
-// Whether each number belongs to just one table, and finds that table's functions.
-spec fn is_enrolled(project: Project, enrolled: [EnrolledTable<Project>]) -> Bool {
-  (if project.tasks.number is some(number) {
-    number < enrolled.size and project.people.number != number
-  })
-    and (if project.people.number is some(number) { number < enrolled.size })
-    and every number, table in enrolled {
-      (project.tasks.number == number and identical(table, enrolled_table<Project, Task>()))
-        or (project.people.number == number and identical(table, enrolled_table<Project, Person>()))
-    }
-}
-
-spec fn matches_register<T: Owned>(table: Table<T>, register: Register) -> Bool {
-  table.originals.levels.size
-      == (if table.number is none { 0 } else { register.journal.savepoints.size })
-    and every record: RecordId {
-      table.values.has(record) == (table.number == record.table and register.records.has(record))
-    }
-}
-
 spec fn is_restored(register: Register, before: Register) -> Bool {
   register.revision == before.revision and register.state().is_same(before.state())
 }
@@ -430,39 +323,6 @@ spec fn is_restored(register: Register, before: Register) -> Bool {
 spec fn has_same_values(catalog: Catalog<Project>, before: Catalog<Project>) -> Bool {
   (every id: Id<Task> { identical(catalog.get(id), before.get(id)) })
     and every id: Id<Person> { identical(catalog.get(id), before.get(id)) }
-}
-
-// Whether each open transaction can still bring back the values that it began with.
-spec fn keeps_originals(catalog: Catalog<Project>, before: Catalog<Project>) -> Bool {
-  restores_like(catalog.tables.tasks, before.tables.tasks, before.register.journal.savepoints.size)
-    and restores_like(
-      catalog.tables.people, before.tables.people, before.register.journal.savepoints.size,
-    )
-}
-
-spec fn keeps_levels<T: Owned>(table: Table<T>, before: Table<T>) -> Bool {
-  table.originals.levels.size == before.originals.levels.size
-    and restores_like(table, before, before.originals.levels.size)
-}
-
-spec fn restores_like<T: Owned>(table: Table<T>, before: Table<T>, depth: Int) -> Bool {
-  table.originals.restores_like(table.values, before.originals, before.values, depth)
-}
-
-spec fn keeps_numbers(project: Project, before: Project) -> Bool {
-  (before.tasks.number is none or project.tasks.number == before.tasks.number)
-    and (before.people.number is none or project.people.number == before.people.number)
-}
-
-// Whether it still has the same links, and the same transactions open.
-spec fn keeps_links(register: Register, before: Register) -> Bool {
-  identical(register.journal.savepoints, before.journal.savepoints)
-    and register.links.size >= before.links.size
-    and every number, link in before.links {
-      register.links[number].id == link.id
-        and register.links[number].from_table == link.from_table
-        and register.links[number].to_table == link.to_table
-    }
 }
 
 spec fn finds_values<Tables: Holds<From> + Holds<To>, From: Owned, To: Owned>(
@@ -490,16 +350,6 @@ spec fn lost_just<Tables: Holds<T>, T: Owned>(
       not catalog.has(id) and catalog.get(id) is none
     } else {
       identical(catalog.get(id), before.get(id))
-    }
-  }
-}
-
-spec fn is_without<T: Owned>(table: Table<T>, before: Table<T>, deleted: [Deletion]) -> Bool {
-  table.number == before.number and every record: RecordId {
-    if before.number == record.table and (any it in deleted { it.record == record }) {
-      not table.values.has(record)
-    } else {
-      identical(table.values.get(record), before.values.get(record))
     }
   }
 }
