@@ -11,8 +11,8 @@ import ./shrinking { ShrinkingMap, ShrinkingSet }
 // What deleting a link's target does to a record that points at it.
 //   cascade  The referrer is deleted too.
 //   clear    The referrer stays, and its link is cleared.
-//   block    The deletion is refused, unless it would delete the referrer anyway. A forced one
-//            clears the link instead, though it can't override `require_link`.
+//   block    The deletion is refused, unless it would delete the referrer anyway, or is forced.
+// Forcing clears a blocking link, but doesn't override `require_link`.
 pub type OnDelete = cascade | clear | block
 
 internal type Relation {
