@@ -4,7 +4,7 @@
 import ./failures { Incomplete, LinkError, Missing }
 import ./ids { Gap, LinkId, Names, RecordId, Reference }
 import ./journal { Journal, State }
-import ./relation { Cut, OnDelete, Relation }
+import ./relation { Cut, OnDelete, Relation, is_cut }
 import ./revision { Revision }
 import ./shrinking { ShrinkingSet }
 
@@ -417,6 +417,13 @@ internal fn Register.remove(edit self, take doomed: List<RecordId>, forced: [Ref
         relation.is_without((old @links)[at], doomed)
       } else {
         identical(relation, (old @links)[at])
+      }
+    }
+
+    // Each reference that has gone was cut. The proof passes without this, but only just.
+    invariant every at, relation in @links {
+      every referrer, _ in (old @links)[at].targets.entries {
+        if @journal.is_open() and not relation.targets.has(referrer) { is_cut(cuts, at, referrer) }
       }
     }
 
